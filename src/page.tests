@@ -1,0 +1,51 @@
+const leaf_link = Link { start: 16, page: 7, commit: 3, height: 0 }
+
+fn small_leaf() -> Node {
+  :leaf([Run { start: 16, scale: 1, quantity: 5 }, Run { start: 20, scale: 0, quantity: 0 }])
+}
+
+test "a full leaf of the largest numbers reads back" {
+  start = curve.length - leaf_capacity
+  node: Node = :leaf(List.filled_by(leaf_capacity, i => Run {
+    start: start + i,
+    scale: 0,
+    quantity: Int.max_value(),
+  }))
+
+  expect decode(encode(node, 7, 3), Link { ..leaf_link, start }) == node
+}
+
+test "a full branch of the largest numbers reads back" {
+  start = curve.length - branch_capacity
+  node: Node = :branch(List.filled_by(branch_capacity, i => Link {
+    start: start + i,
+    page: (1 << 48) - 1,
+    commit: 1 << 55,
+    height: 1,
+  }))
+
+  expect decode(encode(node, 7, 3), Link { ..leaf_link, start, height: 2 }) == node
+}
+
+test "a page is refused by any link but its own" {
+  page = encode(small_leaf(), 7, 3)
+  expect decode(page, leaf_link) == small_leaf()
+  expect decode(page, Link { ..leaf_link, page: 8 }) is none
+  expect decode(page, Link { ..leaf_link, commit: 4 }) is none
+  expect decode(page, Link { ..leaf_link, start: 0 }) is none
+  expect decode(page, Link { ..leaf_link, height: 1 }) is none
+}
+
+test "a change to any byte is noticed" {
+  var page = encode(small_leaf(), 7, 3)
+  for at in 0..size {
+    page[at] ^= 1
+    expect decode(page, leaf_link) is none
+    page[at] ^= 1
+  }
+}
+
+test "a run that isn't a square is refused" {
+  node: Node = :leaf([Run { start: 16, scale: 3, quantity: 0 }])
+  expect decode(encode(node, 7, 3), leaf_link) is none
+}
