@@ -1,0 +1,179 @@
+// Keeps the tree's nodes in a folder, and commits changes to them all or nothing.
+//
+// A committed page is never changed. A commit writes its nodes to free pages of mesh.pages, syncs
+// them, and then replaces mesh.head, which links to the root. So a crash needs no recovery, and a
+// reader keeps seeing the commit that it opened.
+//
+// Writers take turns by a lock on the folder. Readers hold a shared lock on mesh.pages, which a
+// writer never waits for: it only tries that lock, to learn whether old pages can be reused.
+import bytes { Bytes }
+import crc
+import io
+import ./page { Link, Node, Number }
+import ./space { Space }
+
+pub type Refusal = no_mesh | already_exists
+
+// The files don't hold what the engine wrote.
+pub data Damaged { what: Text }
+
+// Saving the head failed, perhaps after it had replaced the old one.
+pub data InDoubt { cause: io.Error }
+
+// `note` is for the caller, who commits it together with the tree.
+pub data Head { root: Link, note: List<u8> }
+
+Head is Bytes { is_saved = true }
+
+pub type Pager {
+  folder: Path,
+  file: io.File,
+  turn: io.Lock?,  // A reader has none.
+  cache_pages: Int,
+  last_commit: Size = 0,
+  cache: Map<Number, Node> = Map(),
+  unwritten: Set<Number> = Set(),
+  space: Space,
+}
+
+// There's no mesh in the folder until the first commit.
+pub fn create(folder: Path, cache_pages: Int) -> Pager {
+  io.make_folders(folder)
+  turn = io.lock("{folder}/")
+  if io.exists("{folder}/mesh.head") { fail Refusal.already_exists }
+
+  file = io.open_to_write("{folder}/mesh.pages")
+  file.resize(0)
+  Pager { folder, file, turn, cache_pages, space: Space.new(0, Set()) }
+}
+
+pub fn open_to_read(folder: Path, cache_pages: Int) -> (Pager, Head) {
+  if not io.exists("{folder}/mesh.head") { fail Refusal.no_mesh }
+
+  // The lock comes first, or the head's pages could be reused before it's taken.
+  file = io.open("{folder}/mesh.pages")
+  file.lock(shared: true)
+  head = read_head(folder)
+  space = Space.new(0, Set())
+  (Pager { folder, file, turn: none, cache_pages, last_commit: head.root.commit, space }, head)
+}
+
+pub fn open_to_write(folder: Path, cache_pages: Int) -> (Pager, Head) {
+  if not io.exists("{folder}/mesh.head") { fail Refusal.no_mesh }
+
+  turn = io.lock("{folder}/")
+  file = io.open_to_write("{folder}/mesh.pages", create: false)
+  head = read_head(folder)
+  var space = find_space(file, head.root)
+
+  // The last writer may have died before this head was durable. A power cut would then bring back
+  // the one before, whose pages are about to be reused.
+  save_head(folder, head)
+  if has_no_readers(file) { space.note_no_readers() }
+  space.trim()
+  file.resize(space.page_count * page.size)
+  (Pager { folder, file, turn, cache_pages, last_commit: head.root.commit, space }, head)
+}
+
+// Looks at a node, which stays in the tree.
+pub fn Pager.read<T: Plain>(edit self, link: Link, look: fn(Node) -> T) -> T {
+  if @cache.get(link.page) is some(node) { return look(node) }
+
+  @make_room()
+  look(@cache.get_or_insert(link.page, read_node(@file, link)))
+}
+
+// Takes a node out of the tree, and gives up its page.
+pub fn Pager.remove(edit self, link: Link) -> Node {
+  node = @cache.swap_remove(link.page) else read_node(@file, link)
+  if link.commit > @last_commit {
+    _ = @unwritten.swap_remove(link.page)
+    @space.release_uncommitted(link.page)
+  } else {
+    @space.release_committed(link.page)
+  }
+
+  node
+}
+
+pub fn Pager.add(edit self, take node: Node, height: u8) -> Link {
+  require @turn is not none
+
+  @make_room()
+  link = Link { start: node.start(), page: @space.allocate(), commit: @last_commit + 1, height }
+  @cache[link.page] = node
+  @unwritten.add(link.page)
+  link
+}
+
+// The root has to be one that was added since the last commit.
+pub fn Pager.commit(edit self, head: Head) {
+  require head.root.commit == @last_commit + 1
+
+  // The head is saved only after a sync, and no page is written after that sync.
+  claim before io.save(_, _, _) { io.File.sync returned _ }
+  claim before io.File.write_at(_, _, _) { not io.File.sync called }
+  claim if succeeds { io.save returned _ }
+
+  if has_no_readers(@file) { @space.note_no_readers() }
+  @write_out()
+  @file.sync()
+  save_head(@folder, head) catch cause { fail InDoubt { cause } }
+  @last_commit += 1
+  @space.note_commit()
+}
+
+// Empties a full cache. No head links to an uncommitted page, so it can be written at any time.
+fn Pager.make_room(edit self) {
+  if @cache.size < @cache_pages { return }
+  @write_out()
+  @cache.clear()
+}
+
+fn Pager.write_out(edit self) {
+  for number in @unwritten {
+    @file.write_at(number * page.size, page.encode(@cache[number], number, @last_commit + 1))
+  }
+
+  @unwritten.clear()
+}
+
+fn has_no_readers(file: io.File) -> Bool {
+  file.lock(wait: 0s) catch io.Error { reason: :busy, .. } { return false }
+  file.unlock()
+  true
+}
+
+// No list of free pages is saved, since the branches, which are few, name every page that's in use.
+fn find_space(file: io.File, root: Link) -> Space {
+  page_count = file.size() / page.size
+  var in_use = Set<Number>(), pending: List<Link> = [root]
+  while pending.pop() is some(link) {
+    if link.page >= page_count { fail Damaged { what: "page {link.page} is missing" } }
+    in_use.add(link.page)
+    if link.height > 0 and read_node(file, link) is :branch(links) { pending.extend(links) }
+  }
+
+  Space.new(page_count, in_use)
+}
+
+fn read_node(file: io.File, link: Link) -> Node {
+  contents = file.read_exact(link.page * page.size, page.size)
+    else fail Damaged { what: "page {link.page} is missing" }
+  page.decode(contents, link) else fail Damaged { what: "page {link.page} is corrupt" }
+}
+
+fn save_head(folder: Path, head: Head) {
+  body = bytes.encode(head)
+  io.save("{folder}/mesh.head", concat([crc.crc32c(0, body).le_bytes(), body]))
+}
+
+fn read_head(folder: Path) -> Head {
+  decode_head(io.read("{folder}/mesh.head")) else fail Damaged { what: "the head is corrupt" }
+}
+
+fn decode_head(contents: [u8]) -> Head? {
+  checksum = try contents.le32(0)
+  if checksum != crc.crc32c(0, contents[4..]) { return none }
+  bytes.try_decode<Head>(contents[4..])
+}

@@ -1,0 +1,78 @@
+import system { FakeDisk }
+import ./page { Run }
+
+with Fs, Disk, FileInfo, FileControl = FakeDisk.new()
+
+// These tests use a tree of one leaf, which holds one number.
+fn leaf_of(quantity: Int) -> Node { :leaf([Run { start: 0, scale: 0, quantity }]) }
+
+fn create_with(quantity: Int) {
+  var pager = create("m", 4)
+  root = pager.add(leaf_of(quantity), 0)
+  pager.commit(Head { root, note: [] })
+}
+
+fn commit_each(quantities: [Int]) {
+  var (pager, head) = open_to_write("m", 4)
+  for quantity in quantities {
+    _ = pager.remove(head.root)
+    head.root = pager.add(leaf_of(quantity), 0)
+    pager.commit(head)
+  }
+}
+
+fn holds(quantity: Int) -> Bool {
+  var (pager, head) = open_to_read("m", 4)
+  pager.read(head.root, node => node == leaf_of(quantity))
+}
+
+fn pages_in_file() -> Int { Fs.files["m/mesh.pages"].size / page.size }
+
+test "a folder holds a mesh from its first commit on" {
+  _ = create("m", 4)
+  expect holds(1) fails Refusal.no_mesh
+
+  create_with(1)
+  expect holds(1)
+  expect create_with(2) fails Refusal.already_exists
+}
+
+test "pages that are written but not committed change nothing" {
+  create_with(1)
+  var (pager, head) = open_to_write("m", 4)
+  _ = pager.remove(head.root)
+  for _ in 0..9 { _ = pager.add(leaf_of(2), 0) }
+  expect pages_in_file() > 1 and holds(1)
+}
+
+test "commits reuse pages" {
+  create_with(0)
+  commit_each(List.filled_by(20, i => i + 1))
+  expect holds(20) and pages_in_file() <= 3
+}
+
+test "a reader keeps its commit, and the room that this took is given back later" {
+  create_with(0)
+  var (reader, head) = open_to_read("m", 4)
+  commit_each([1, 2, 3, 4])
+  commit_each([5, 6, 7, 8])
+  expect reader.read(head.root, node => node == leaf_of(0))
+
+  _ = take reader
+  commit_each([9])
+  commit_each([10])
+  expect holds(10) and pages_in_file() == 2
+}
+
+test "damage to either file is reported" {
+  create_with(1)
+  Fs.files["m/mesh.pages"][9] ^= 1
+  expect holds(1) fails Damaged { what: "page 0 is corrupt" }
+
+  Fs.files["m/mesh.pages"].truncate(100)
+  expect holds(1) fails Damaged { what: "page 0 is missing" }
+  expect commit_each([]) fails Damaged { what: "page 0 is missing" }
+
+  Fs.files["m/mesh.head"][9] ^= 1
+  expect holds(1) fails Damaged { what: "the head is corrupt" }
+}
