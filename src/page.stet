@@ -21,6 +21,10 @@ pub data Run { start: Position, scale: Level, quantity: Quantity }
 
 pub fn Run.end(self) -> Int { @start + (1 << (2 * @scale)) }
 
+pub fn is_unbroken(runs: [Run]) -> Bool {
+  every i in 1..runs.size { runs[i].start == runs[i - 1].end() }
+}
+
 // Points to a node. `start` is that of its first run, `commit` is the one that wrote it, and
 // `height` is 0 for a leaf.
 pub data Link { start: Position, page: Number, commit: Size, height: u8 }
@@ -43,6 +47,8 @@ data BranchBody { starts: List<Position>, pages: List<Number>, commits: List<Siz
 Body is Bytes { is_saved = true }
 
 pub fn encode(node: Node, number: Number, commit: Size) -> List<u8> {
+  require if node is :leaf(runs) { is_unbroken(runs) } else { true }
+
   body = bytes.encode(body_of(node))
   if header_size + body.size > size { panic("a node has more entries than a page holds") }
 

@@ -83,10 +83,17 @@ pub fn Pager.read<T: Plain>(edit self, link: Link, look: fn(Node) -> T) -> T {
   look(@cache.get_or_insert(link.page, read_node(@file, link)))
 }
 
+// Returns a copy of a node without caching it, for a scan that won't come back to it.
+pub fn Pager.fetch(self, link: Link) -> Node {
+  if @cache.get(link.page) is some(node) { node } else { read_node(@file, link) }
+}
+
+pub fn Pager.is_uncommitted(self, link: Link) -> Bool { link.commit > @last_commit }
+
 // Takes a node out of the tree, and gives up its page.
 pub fn Pager.remove(edit self, link: Link) -> Node {
   node = @cache.swap_remove(link.page) else read_node(@file, link)
-  if link.commit > @last_commit {
+  if @is_uncommitted(link) {
     _ = @unwritten.swap_remove(link.page)
     @space.release_uncommitted(link.page)
   } else {
@@ -99,7 +106,6 @@ pub fn Pager.remove(edit self, link: Link) -> Node {
 pub fn Pager.add(edit self, take node: Node, height: u8) -> Link {
   require @turn is not none
 
-  @make_room()
   link = Link { start: node.start(), page: @space.allocate(), commit: @last_commit + 1, height }
   @cache[link.page] = node
   @unwritten.add(link.page)
@@ -123,8 +129,9 @@ pub fn Pager.commit(edit self, head: Head) {
   @space.note_commit()
 }
 
-// Empties a full cache. No head links to an uncommitted page, so it can be written at any time.
-fn Pager.make_room(edit self) {
+// Empties a full cache. No head links to an uncommitted page, so it can be written early. `add` and
+// `remove` never call this, since a node may not be fit to write in the middle of a change.
+pub fn Pager.make_room(edit self) {
   if @cache.size < @cache_pages { return }
   @write_out()
   @cache.clear()

@@ -42,6 +42,7 @@ test "pages that are written but not committed change nothing" {
   var (pager, head) = open_to_write("m", 4)
   _ = pager.remove(head.root)
   for _ in 0..9 { _ = pager.add(leaf_of(2), 0) }
+  pager.make_room()
   expect pages_in_file() > 1 and holds(1)
 }
 
