@@ -1,0 +1,87 @@
+// A mesh on disk: the page tree, seen as squares in the plane.
+import bytes { Bytes }
+import ./cell { Cell, Level, Quantity, Side }
+import ./curve { Position }
+import ./page { Run }
+import ./pager { Damaged }
+import ./tree { Sizes, Tree }
+
+// Level 0 is the whole area, and each level halves the side. Every cell's level is in this range.
+pub data Levels { base: Level, max: Level } where base <= max
+
+// The side of the whole area.
+pub fn Levels.width(self) -> Side { 1 << @max }
+
+pub fn Levels.base_side(self) -> Side { 1 << (@max - @base) }
+
+// How much of the curve lies in the area.
+pub fn Levels.curve_length(self) -> Int { 1 << (2 * @max) }
+
+pub fn Levels.level_of(self, cell: Cell) -> Int { @max - cell.side.trailing_zeros() }
+
+// This is committed together with the cells.
+pub data Summary { levels: Levels, cell_count: Int, total: Quantity }
+
+Summary is Bytes { is_saved = true }
+
+pub type Mesh { tree: Tree, pub readonly summary: Summary }
+
+// Makes an even grid at the base level, with the total shared out among its cells.
+pub fn create(folder: Path, levels: Levels, total: Quantity, sizes: Sizes) {
+  var mesh = Mesh {
+    tree: tree.create(folder, Run { start: 0, scale: levels.max, quantity: total }, sizes),
+    summary: Summary { levels, cell_count: 1, total },
+  }
+
+  var at = 0
+  while at < levels.curve_length() {
+    cell = mesh.cell_on_curve(at)
+    if cell.side > levels.base_side() {
+      mesh.replace([cell], cell.quarters())
+    } else {
+      at += cell.side * cell.side
+    }
+  }
+
+  mesh.commit()
+}
+
+// The mesh stays as it was at this moment, whatever is committed later.
+pub fn open_to_read(folder: Path, sizes: Sizes) -> Mesh { opened(tree.open_to_read(folder, sizes)) }
+
+// Waits for any other writer to finish.
+pub fn open_to_write(folder: Path, sizes: Sizes) -> Mesh {
+  opened(tree.open_to_write(folder, sizes))
+}
+
+fn opened(take parts: tree.Opened) -> Mesh {
+  (cells, note) = take parts
+  summary = bytes.try_decode<Summary>(note) else fail Damaged { what: "the summary is corrupt" }
+  Mesh { tree: cells, summary }
+}
+
+pub fn Mesh.commit(edit self) { @tree.commit(bytes.encode(@summary)) }
+
+pub fn Mesh.commit_number(self) -> Size { @tree.commit_number() }
+
+pub fn Mesh.cell_on_curve(edit self, at: Position) -> Cell { cell_of(@tree.find(at)) }
+
+// Visits every cell, in the order of the curve.
+pub fn Mesh.each_cell<E>(edit self, visit: fn(Cell) fails E) {
+  @tree.each_run(run => visit(cell_of(run)))
+}
+
+fn Mesh.replace(edit self, before: [Cell], after: [Cell]) {
+  @tree.replace(before.map(run_of), after.map(run_of))
+  @summary.cell_count += after.size - before.size
+}
+
+fn cell_of(run: Run) -> Cell {
+  (x, y) = curve.point(run.start)
+  Cell { x, y, side: 1 << run.scale, quantity: run.quantity }
+}
+
+fn run_of(cell: Cell) -> Run {
+  start = curve.position(cell.x, cell.y)
+  Run { start, scale: cell.side.trailing_zeros(), quantity: cell.quantity }
+}
