@@ -14,3 +14,5 @@ pub fn write_csv(edit source: Mesh, add: fn([u8]) fails io.Error) {
   add("{csv_header}\n")
   source.each_cell(cell => add("{csv_row(cell, levels)}\n"))
 }
+
+pub fn csv_of_cell(cell: Cell, levels: Levels) -> Text { "{csv_header}\n{csv_row(cell, levels)}" }

@@ -3,6 +3,7 @@ import cli
 import io
 import system
 import ./cell { Level, Quantity }
+import ./changes
 import ./export
 import ./mesh { Levels }
 import ./pager
@@ -10,9 +11,11 @@ import ./tree { Sizes }
 
 // Keeps a mesh of nested squares in a folder, and refines it where its values change sharply.
 type Command =
-  | init(folder: cli.File, Init)  // make a new mesh, as an even grid
-  | export(folder: cli.File)      // print every cell
-  | status(folder: cli.File)      // print the mesh's levels, size and total
+  | init(folder: cli.File, Init)                 // make a new mesh, as an even grid
+  | apply(folder: cli.File, changes: cli.File?)  // set, add or move quantities, all or nothing
+  | cell(folder: cli.File, x: Int, y: Int)       // print the cell at a point
+  | export(folder: cli.File)                     // print every cell
+  | status(folder: cli.File)                     // print the mesh's levels, size and total
 
 data Init {
   base_level: Level,    // start with 2^N cells along each side, and never merge these
@@ -28,6 +31,8 @@ table Failure | exit_code: u8 {
   file_error  | 4
 }
 
+data BadLine { number: Int, problem: changes.Problem }
+
 fn main() -> u8 { run(Sizes {}) }
 
 fn run(sizes: Sizes) -> u8 {
@@ -36,6 +41,8 @@ fn run(sizes: Sizes) -> u8 {
     return match e {
       pager.Refusal(:no_mesh) => report(:refused, "there's no mesh in that folder")
       pager.Refusal(:already_exists) => report(:refused, "that folder already has a mesh")
+      BadLine(line) => report(:refused, "line {line.number}: {line.problem.message}")
+      changes.Problem(problem) => report(:refused, problem.message)
       pager.Damaged(damage) => report(:damaged, "the mesh is damaged: {damage.what}")
       pager.InDoubt(doubt) =>
         report(:file_error, "the last commit may or may not have been saved: {doubt.cause}")
@@ -53,6 +60,8 @@ fn report(failure: Failure, message: Str) -> u8 {
 fn perform(command: Command, sizes: Sizes) {
   match command {
     :init(folder, options) => init(folder.path(), options, sizes)
+    :apply(folder, input) => apply(folder.path(), input?.path(), sizes)
+    :cell(folder, x, y) => print_cell(folder.path(), x, y, sizes)
     :export(folder) => print_cells(folder.path(), sizes)
     :status(folder) => print_status(folder.path(), sizes)
   }
@@ -61,6 +70,28 @@ fn perform(command: Command, sizes: Sizes) {
 fn init(folder: Path, options: Init, sizes: Sizes) {
   levels = Levels { base: options.base_level, max: options.max_level }
   mesh.create(folder, levels, options.total, sizes)
+}
+
+fn apply(folder: Path, input: Path?, sizes: Sizes) {
+  // A refused line is never followed by a commit.
+  claim before mesh.Mesh.commit(_) { changes.apply_line never failed }
+
+  var lines = io.reader_or_stdin(input)
+  var target = mesh.open_to_write(folder, sizes), number = 0
+  lines.each_line(line => {
+    number += 1
+    changes.apply_line(edit target, line) catch changes.Problem(problem) {
+      fail BadLine { number, problem }
+    }
+  })
+
+  target.commit()
+}
+
+fn print_cell(folder: Path, x: Int, y: Int, sizes: Sizes) {
+  var source = mesh.open_to_read(folder, sizes)
+  cell = source.find(x, y) else fail changes.Problem.outside
+  Console.print(export.csv_of_cell(cell, source.summary.levels))
 }
 
 fn print_cells(folder: Path, sizes: Sizes) {

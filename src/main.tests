@@ -1,5 +1,7 @@
 // These tests run the whole command on a simulated machine.
-import server/scenarios { CommandResult, check_all_or_nothing, check_concurrent, run_command }
+import server/scenarios {
+  CommandResult, check_all_or_nothing, check_concurrent, run_command, write_file,
+}
 
 // With these sizes, a few dozen cells make a tree of several levels, and overflow the cache.
 fn main_with_small_pages() -> u8 { run(Sizes { leaf: 8, branch: 8, cache_pages: 6 }) }
@@ -65,4 +67,65 @@ test "of two inits at once, one wins" with scenarios {
       reads: ["export m"],
     )
   )
+}
+
+test "apply sets, adds and moves" with scenarios {
+  with_tool(() => {
+    _ = output("init m --base-level 1 --max-level 2 --total 40")
+    write_file("changes", "set 0 0 7  # a comment\n\nadd 3 1 5\r\nadd 1 2 -10\nmove 3 3 0 3 4")
+    expect output("apply m changes") == ""
+    expect output("export m") == csv(["0,0,2,1,7", "2,0,2,1,15", "0,2,2,1,4", "2,2,2,1,6"])
+    expect output("status m").contains("total 32\ncommits 2\n")
+
+    _ = output("apply m", input: "move 2 0 3 1 15\n")
+    expect output("cell m 3 0") == csv(["2,0,2,1,15"])
+    expect run_command("cell m 4 0") == refusal("the point is outside the mesh")
+  })
+}
+
+test "one bad line refuses the whole input" with scenarios {
+  (line, problem) = each(
+    ("put 0 0 1", changes.Problem.malformed),
+    ("set 0 0", changes.Problem.malformed),
+    ("set 0 0 1.5", changes.Problem.malformed),
+    ("set 0 0 9223372036854775808", changes.Problem.malformed),
+    ("set -1 0 1", changes.Problem.outside),
+    ("move 0 0 0 4 1", changes.Problem.outside),
+    ("set 0 0 -1", changes.Problem.negative),
+    ("move 0 0 3 3 -1", changes.Problem.negative),
+    ("add 0 0 -11", changes.Problem.not_enough),
+    ("add 0 0 -9223372036854775808", changes.Problem.not_enough),
+    ("move 0 0 0 0 11", changes.Problem.not_enough),
+    ("add 0 0 9223372036854775767", changes.Problem.too_much),
+    ("set 0 0 9223372036854775807", changes.Problem.too_much),
+  )
+  with_tool(() => {
+    _ = output("init m --base-level 1 --max-level 2 --total 40")
+    before = output("export m")
+    expect run_command("apply m", input: "add 3 3 1\n{line}\n")
+      == refusal("line 2: {problem.message}")
+    expect output("export m") == before
+  })
+}
+
+// This touches more pages than the cache holds, so some are written before the commit.
+const scattered = "add 0 0 5\nadd 15 0 6\nmove 0 0 0 15 2\nset 15 15 9\nadd 7 7 1\nadd 8 8 1\n"
+
+test "whatever fails, apply makes all of its changes or none" with scenarios {
+  with_tool(() => {
+    _ = output("init m --base-level 3 --max-level 4")
+    _ = output("apply m", input: scattered)
+    check_all_or_nothing("apply m", input: scattered, reads: ["export m", "status m"])
+  })
+}
+
+test "a command beside an apply acts as if it ran before or after it" with scenarios {
+  (first, second) =
+    each(("apply m a", "apply m b"), ("apply m a", "export m"), ("export m", "apply m a"))
+  with_tool(() => {
+    write_file("a", scattered)
+    write_file("b", "set 0 0 1\nadd 15 15 1\n")
+    _ = output("init m --base-level 3 --max-level 4")
+    check_concurrent(first, second, reads: ["export m", "status m"])
+  })
 }

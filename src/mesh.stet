@@ -66,9 +66,24 @@ pub fn Mesh.commit_number(self) -> Size { @tree.commit_number() }
 
 pub fn Mesh.cell_on_curve(edit self, at: Position) -> Cell { cell_of(@tree.find(at)) }
 
+// Returns the cell that covers a point, or none if that's outside the area.
+pub fn Mesh.find(edit self, x: Int, y: Int) -> Cell? {
+  width = @summary.levels.width()
+  if 0 <= x < width and 0 <= y < width { @cell_on_curve(curve.position(x, y)) } else { none }
+}
+
 // Visits every cell, in the order of the curve.
 pub fn Mesh.each_cell<E>(edit self, visit: fn(Cell) fails E) {
   @tree.each_run(run => visit(cell_of(run)))
+}
+
+pub fn Mesh.set_quantity(edit self, cell: Cell, quantity: Quantity) {
+  claim if succeeds {
+    @summary.total == old @summary.total - cell.quantity + quantity
+  }
+
+  @replace([cell], [Cell { ..cell, quantity }])
+  @summary.total += quantity - cell.quantity
 }
 
 fn Mesh.replace(edit self, before: [Cell], after: [Cell]) {
