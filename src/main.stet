@@ -3,6 +3,7 @@ import cli
 import io
 import system
 import ./cell { Level, Quantity }
+import ./audit
 import ./changes
 import ./export
 import ./mesh { Levels }
@@ -16,6 +17,7 @@ type Command =
   | cell(folder: cli.File, x: Int, y: Int)       // print the cell at a point
   | export(folder: cli.File)                     // print every cell
   | status(folder: cli.File)                     // print the mesh's levels, size and total
+  | check(folder: cli.File)                      // read the whole mesh, and check its rules
 
 data Init {
   base_level: Level,    // start with 2^N cells along each side, and never merge these
@@ -64,6 +66,7 @@ fn perform(command: Command, sizes: Sizes) {
     :cell(folder, x, y) => print_cell(folder.path(), x, y, sizes)
     :export(folder) => print_cells(folder.path(), sizes)
     :status(folder) => print_status(folder.path(), sizes)
+    :check(folder) => check(folder.path(), sizes)
   }
 }
 
@@ -107,4 +110,10 @@ fn print_status(folder: Path, sizes: Sizes) {
   Console.print("cells {summary.cell_count}")
   Console.print("total {summary.total}")
   Console.print("commits {source.commit_number()}")
+}
+
+fn check(folder: Path, sizes: Sizes) {
+  var source = mesh.open_to_read(folder, sizes)
+  audit.check(edit source)
+  Console.print("ok")
 }

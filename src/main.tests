@@ -1,6 +1,6 @@
 // These tests run the whole command on a simulated machine.
 import server/scenarios {
-  CommandResult, check_all_or_nothing, check_concurrent, run_command, write_file,
+  CommandResult, check_all_or_nothing, check_concurrent, read_file_bytes, run_command, write_file,
 }
 
 // With these sizes, a few dozen cells make a tree of several levels, and overflow the cache.
@@ -127,5 +127,29 @@ test "a command beside an apply acts as if it ran before or after it" with scena
     write_file("b", "set 0 0 1\nadd 15 15 1\n")
     _ = output("init m --base-level 3 --max-level 4")
     check_concurrent(first, second, reads: ["export m", "status m"])
+  })
+}
+
+test "a damaged file is reported, and never read as a mesh" (
+  in_head: Bool,
+  position: u16,
+  is_cut: Bool,
+) with scenarios {
+  with_tool(() => {
+    _ = output("init m --base-level 2 --max-level 4 --total 1000")
+    expect output("check m") == "ok\n"
+    intact = output("export m")
+
+    path = if in_head { "m/mesh.head" } else { "m/mesh.pages" }
+    var contents = read_file_bytes(path) else panic("init made this file")
+    at = Int(position) % contents.size
+    if is_cut { contents.truncate(at) } else { contents[at] ^= 0x10 }
+    write_file(path, contents)
+
+    // A new mesh has no free pages, so every byte matters.
+    exported = run_command("export m")
+    expect exported.exit_code == 3 and intact.starts_with(exported.stdout)
+    checked = run_command("check m")
+    expect checked.exit_code == 3 and checked.stderr.starts_with("mesh: the mesh is damaged: ")
   })
 }

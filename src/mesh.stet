@@ -72,6 +72,30 @@ pub fn Mesh.find(edit self, x: Int, y: Int) -> Cell? {
   if 0 <= x < width and 0 <= y < width { @cell_on_curve(curve.position(x, y)) } else { none }
 }
 
+// Returns every cell that touches this square from outside. A larger one may be listed twice.
+pub fn Mesh.neighbors(edit self, square: Cell) -> List<Cell> {
+  var found = List<Cell>()
+
+  // The rows above and below include the corners.
+  for y in [square.y - 1, square.y + square.side] {
+    var x = max(square.x - 1, 0)
+    while x <= square.x + square.side and @find(x, y) is some(cell) {
+      found.push(cell)
+      x = cell.x + cell.side
+    }
+  }
+
+  for x in [square.x - 1, square.x + square.side] {
+    var y: Int = square.y
+    while y < square.y + square.side and @find(x, y) is some(cell) {
+      found.push(cell)
+      y = cell.y + cell.side
+    }
+  }
+
+  found
+}
+
 // Visits every cell, in the order of the curve.
 pub fn Mesh.each_cell<E>(edit self, visit: fn(Cell) fails E) {
   @tree.each_run(run => visit(cell_of(run)))

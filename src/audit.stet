@@ -1,0 +1,54 @@
+// Reads a whole mesh, and fails with Damaged unless it keeps the rules that hold at every commit.
+import ./cell { Cell }
+import ./curve
+import ./mesh { Mesh }
+import ./pager { Damaged }
+
+pub fn check(edit source: Mesh) {
+  check_cover_and_total(edit source)
+  check_size_rule(edit source)
+}
+
+fn check_cover_and_total(edit source: Mesh) {
+  summary = source.summary
+  var covered = 0, count = 0, total: i128 = 0
+  source.each_cell(cell => {
+    if curve.position(cell.x, cell.y) != covered {
+      fail Damaged { what: "there's a gap or an overlap before {name(cell)}" }
+    }
+
+    if cell.side > summary.levels.base_side() {
+      fail Damaged { what: "{name(cell)} is coarser than the base level" }
+    }
+
+    covered += cell.side * cell.side
+    count += 1
+    total += cell.quantity
+  })
+
+  if covered != summary.levels.curve_length() {
+    fail Damaged { what: "the cells don't cover just the area" }
+  }
+
+  if count != summary.cell_count {
+    fail Damaged { what: "there are {count} cells, and not {summary.cell_count}" }
+  }
+
+  if total != summary.total {
+    fail Damaged { what: "the cells hold {total}, and not {summary.total}" }
+  }
+}
+
+fn check_size_rule(edit source: Mesh) {
+  var at = 0
+  while at < source.summary.levels.curve_length() {
+    cell = source.cell_on_curve(at)
+    if source.neighbors(cell).first_where(other => other.side > 2 * cell.side) is some(other) {
+      fail Damaged { what: "{name(cell)} and {name(other)} differ by more than one level" }
+    }
+
+    at += cell.side * cell.side
+  }
+}
+
+fn name(cell: Cell) -> Text { "the cell at ({cell.x}, {cell.y})" }

@@ -1,0 +1,58 @@
+import bytes
+import system { FakeDisk }
+import ./mesh { Levels, Summary }
+import ./page { Run }
+import ./tree { Sizes }
+
+with Fs, Disk, FileInfo, FileControl = FakeDisk.new()
+
+// Goes behind the engine's back to split the runs at these positions, whatever the rules say, and
+// checks the result. The mesh is 8 wide and holds nothing.
+fn check_forged(splits: [Int], summary: Summary) {
+  var forged = tree.create("m", Run { start: 0, scale: 3, quantity: 0 }, Sizes {})
+  for at in splits {
+    run = forged.find(at)
+    length = (run.end() - run.start) / 4
+    forged.replace([run], List.filled_by(4, i => Run {
+      ..run,
+      start: run.start + i * length,
+      scale: run.scale - 1,
+    }))
+  }
+
+  forged.commit(bytes.encode(summary))
+  var source = mesh.open_to_read("m", Sizes {})
+  check(edit source)
+}
+
+const levels = Levels { base: 1, max: 3 }
+
+test "a deep corner that's reached by gentle steps passes" {
+  expect check_forged([0, 0, 0], Summary { levels, cell_count: 10, total: 0 }) succeeds
+}
+
+test "a jump of two levels is found, even if it's only across a corner" {
+  expect check_forged([0, 0, 16, 32, 12], Summary {
+    levels,
+    cell_count: 16,
+    total: 0,
+  }) fails Damaged {
+    what: "the cell at (3, 3) and the cell at (4, 4) differ by more than one level",
+  }
+}
+
+test "a summary that doesn't match the cells is found" {
+  (summary, what) = each(
+    (Summary { levels, cell_count: 5, total: 0 }, "there are 4 cells, and not 5"),
+    (Summary { levels, cell_count: 4, total: 1 }, "the cells hold 0, and not 1"),
+    (
+      Summary { levels: Levels { base: 1, max: 4 }, cell_count: 4, total: 0 },
+      "the cells don't cover just the area",
+    ),
+    (
+      Summary { levels: Levels { base: 2, max: 3 }, cell_count: 4, total: 0 },
+      "the cell at (0, 0) is coarser than the base level",
+    ),
+  )
+  expect check_forged([0], summary) fails Damaged { what }
+}
