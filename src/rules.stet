@@ -1,0 +1,122 @@
+// Decides which cells are split. The mesh takes only a Split, and only this module can make one.
+// Wherever a function takes `around`, that has to list every cell that touches the one in question.
+import ./cell { Cell, are_quarters }
+
+// Below 1, the remainder of a split would count as a sharp difference.
+pub type Threshold = Int where it >= 1
+
+// Whether a cell is more than the threshold away from what it would hold at its neighbor's density.
+// Across a change of level, that's any amount that a split could have rounded from or to.
+pub fn differs_sharply(cell: Cell, neighbor: Cell, threshold: Threshold) -> Bool {
+  claim if neighbor.side == cell.side {
+    result == ((cell.quantity - neighbor.quantity).abs() > threshold)
+  }
+
+  claim if neighbor.side == 2 * cell.side {
+    result == ((4 * cell.quantity - neighbor.quantity).abs() / 4 > threshold)
+  }
+
+  claim if 2 * neighbor.side == cell.side {
+    result == ((cell.quantity - 4 * neighbor.quantity).abs() - 3 > threshold)
+  }
+
+  theirs = i128(neighbor.quantity)
+  (least, most) = if neighbor.side > cell.side {
+    (theirs / 4, (theirs + 3) / 4)
+  } else if neighbor.side < cell.side {
+    (4 * theirs - 3, 4 * theirs + 3)
+  } else {
+    (theirs, theirs)
+  }
+
+  not least - threshold <= cell.quantity <= most + threshold
+}
+
+// A split doesn't feed on its own rounding, and doesn't undo the reason for a ripple.
+pub proof fn splits_are_steady(whole: Cell, other: Cell, threshold: Threshold) {
+  require whole.side > 1
+
+  // Quarters of one cell never differ sharply from each other.
+  claim every a in whole.quarters() {
+    every b in whole.quarters() { not differs_sharply(a, b, threshold) }
+  }
+
+  // A neighbor of the same size that was calm stays calm.
+  claim if other.side == whole.side and not differs_sharply(other, whole, threshold) {
+    every part in whole.quarters() { not differs_sharply(other, part, threshold) }
+  }
+
+  // A smaller neighbor that was sharp stays sharp.
+  claim if 2 * other.side == whole.side and differs_sharply(other, whole, threshold) {
+    every part in whole.quarters() { differs_sharply(other, part, threshold) }
+  }
+}
+
+pub fn is_sharp(cell: Cell, around: [Cell], threshold: Threshold) -> Bool {
+  around.any(other => cell.touches(other) and differs_sharply(cell, other, threshold))
+}
+
+// The cells that are waiting to be split. The threshold requires the first. Each of the others is a
+// larger neighbor of the one before, so the size rule requires that it's split sooner.
+pub type Ripple {
+  pub readonly waiting: List<Cell>,
+  pub readonly threshold: Threshold,
+  around_first: ProofOnly<List<Cell>>,
+}
+  claim every cell in @waiting { cell.side > 1 }
+  claim @waiting.is_empty() or is_sharp(@waiting[0], @around_first, @threshold)
+  claim every i in 1..@waiting.size {
+    @waiting[i].touches(@waiting[i - 1]) and @waiting[i].side > @waiting[i - 1].side
+  }
+
+// Returns none unless the cell is sharp, and isn't of the finest level.
+pub fn Ripple.start(cell: Cell, around: [Cell], threshold: Threshold) -> Ripple? {
+  claim (result is not none) == (cell.side > 1 and is_sharp(cell, around, threshold))
+  claim if result is some(ripple) {
+    ripple.waiting == [cell] and ripple.threshold == threshold and ripple.around_first == around
+  }
+
+  if cell.side == 1 or not is_sharp(cell, around, threshold) { return none }
+  Ripple { waiting: [cell], threshold, around_first: proof_only(around) }
+}
+
+pub type Split {
+  pub readonly whole: Cell,
+  pub readonly parts: [Cell; 4],
+  pub readonly around: ProofOnly<List<Cell>>,
+  reason: ProofOnly<Ripple>,
+}
+  claim are_quarters(@parts, @whole)
+  // The parts won't be two levels finer than a neighbor.
+  claim every other in @around { not @whole.touches(other) or other.side <= @whole.side }
+  // The threshold or the size rule requires it.
+  claim @reason.waiting.last() == @whole
+
+// Takes the cells around the last one that's waiting. If one of them is larger, the ripple spreads
+// to it. Otherwise the cell's turn has come, and this returns its split.
+pub fn Ripple.advance(edit self, around: [Cell]) -> Split? {
+  require not @waiting.is_empty()
+  claim @threshold == old @threshold
+  claim match result {
+    some(split) => old @waiting == @waiting + [split.whole] and split.around == around
+    none => @waiting.size == old @waiting.size + 1
+      and (old @waiting).is_prefix_of(@waiting)
+      and around.has(@waiting[@waiting.size - 1])
+  }
+
+  whole = @waiting[@waiting.size - 1]
+  if around.first_where(other => other.touches(whole) and other.side > whole.side) is some(larger) {
+    @waiting.push(larger)
+    return none
+  }
+
+  split = Split {
+    whole,
+    parts: whole.quarters(),
+    around: proof_only(around),
+    reason: proof_only(self),
+  }
+
+  _ = @waiting.pop()
+  split
+}
