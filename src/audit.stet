@@ -1,7 +1,6 @@
 // Reads a whole mesh, and fails with Damaged unless it keeps the rules that hold at every commit.
 import ./cell { Cell }
-import ./curve
-import ./mesh { Mesh }
+import ./mesh { Mesh, start_of }
 import ./pager { Damaged }
 
 pub fn check(edit source: Mesh) {
@@ -13,7 +12,7 @@ fn check_cover_and_total(edit source: Mesh) {
   summary = source.summary
   var covered = 0, count = 0, total: i128 = 0
   source.each_cell(cell => {
-    if curve.position(cell.x, cell.y) != covered {
+    if start_of(cell) != covered {
       fail Damaged { what: "there's a gap or an overlap before {name(cell)}" }
     }
 

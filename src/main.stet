@@ -3,17 +3,21 @@ import cli
 import io
 import system
 import ./cell { Level, Quantity }
+import ./adapt { Adapter, Batch }
 import ./audit
 import ./changes
 import ./export
 import ./mesh { Levels }
 import ./pager
+import ./curve
+import ./rules { Threshold }
 import ./tree { Sizes }
 
 // Keeps a mesh of nested squares in a folder, and refines it where its values change sharply.
 type Command =
   | init(folder: cli.File, Init)                 // make a new mesh, as an even grid
   | apply(folder: cli.File, changes: cli.File?)  // set, add or move quantities, all or nothing
+  | adapt(folder: cli.File, Adapt)               // split sharp cells
   | cell(folder: cli.File, x: Int, y: Int)       // print the cell at a point
   | export(folder: cli.File)                     // print every cell
   | status(folder: cli.File)                     // print the mesh's levels, size and total
@@ -24,6 +28,11 @@ data Init {
   max_level: Level,     // let cells get as small as 1/2^N of the side
   total: Quantity = 0,  // share this quantity evenly among the cells
 } where base_level <= max_level, "--base-level is above --max-level"
+
+data Adapt {
+  threshold: Threshold,  // a cell is sharp if it's more than this away from a neighbor
+  batch: Batch = 64,     // commit after this many steps
+}
 
 Command is cli.Cli
 
@@ -63,6 +72,7 @@ fn perform(command: Command, sizes: Sizes) {
   match command {
     :init(folder, options) => init(folder.path(), options, sizes)
     :apply(folder, input) => apply(folder.path(), input?.path(), sizes)
+    :adapt(folder, options) => adapt_fully(folder.path(), options, sizes)
     :cell(folder, x, y) => print_cell(folder.path(), x, y, sizes)
     :export(folder) => print_cells(folder.path(), sizes)
     :status(folder) => print_status(folder.path(), sizes)
@@ -77,7 +87,7 @@ fn init(folder: Path, options: Init, sizes: Sizes) {
 
 fn apply(folder: Path, input: Path?, sizes: Sizes) {
   // A refused line is never followed by a commit.
-  claim before mesh.Mesh.commit(_) { changes.apply_line never failed }
+  claim before mesh.Mesh.commit(_, _) { changes.apply_line never failed }
 
   var lines = io.reader_or_stdin(input)
   var target = mesh.open_to_write(folder, sizes), number = 0
@@ -89,6 +99,16 @@ fn apply(folder: Path, input: Path?, sizes: Sizes) {
   })
 
   target.commit()
+}
+
+fn adapt_fully(folder: Path, options: Adapt, sizes: Sizes) {
+  var target = mesh.open_to_write(folder, sizes)
+  var adapter = Adapter.new(edit target, options.threshold)
+  while adapter.commit_batch(edit target, options.batch) {}
+
+  Console.print("splits for the threshold {adapter.tally.threshold_splits}")
+  Console.print("splits for the size rule {adapter.tally.size_rule_splits}")
+  Console.print("commits {adapter.tally.commits}")
 }
 
 fn print_cell(folder: Path, x: Int, y: Int, sizes: Sizes) {
@@ -110,6 +130,10 @@ fn print_status(folder: Path, sizes: Sizes) {
   Console.print("cells {summary.cell_count}")
   Console.print("total {summary.total}")
   Console.print("commits {source.commit_number()}")
+  if summary.ripple_start is some(at) {
+    (x, y) = curve.point(at)
+    Console.print("unfinished ripple from {x} {y}")
+  }
 }
 
 fn check(folder: Path, sizes: Sizes) {

@@ -153,3 +153,18 @@ test "a damaged file is reported, and never read as a mesh" (
     expect checked.exit_code == 3 and checked.stderr.starts_with("mesh: the mesh is damaged: ")
   })
 }
+
+test "adapt splits both sides of a sharp edge, and nothing that's at the threshold" with scenarios {
+  with_tool(() => {
+    _ = output("init m --base-level 2 --max-level 3")
+    _ = output("apply m", input: "set 0 0 40")
+    expect output("adapt m --threshold 40")
+      == "splits for the threshold 0\nsplits for the size rule 0\ncommits 0\n"
+    expect output("adapt m --threshold 30 --batch 3")
+      == "splits for the threshold 4\nsplits for the size rule 0\ncommits 2\n"
+    expect output("cell m 1 1") == csv(["1,1,1,3,10"])
+    expect output("cell m 3 3") == csv(["3,3,1,3,0"])
+    expect output("cell m 4 0") == csv(["4,0,2,2,0"])
+    expect run_command("adapt m --threshold 0").exit_code == 2
+  })
+}

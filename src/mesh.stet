@@ -4,6 +4,7 @@ import ./cell { Cell, Level, Quantity, Side }
 import ./curve { Position }
 import ./page { Run }
 import ./pager { Damaged }
+import ./rules { Split }
 import ./tree { Sizes, Tree }
 
 // Level 0 is the whole area, and each level halves the side. Every cell's level is in this range.
@@ -20,7 +21,12 @@ pub fn Levels.curve_length(self) -> Int { 1 << (2 * @max) }
 pub fn Levels.level_of(self, cell: Cell) -> Int { @max - cell.side.trailing_zeros() }
 
 // This is committed together with the cells.
-pub data Summary { levels: Levels, cell_count: Int, total: Quantity }
+pub data Summary {
+  levels: Levels,
+  cell_count: Int,
+  total: Quantity,
+  ripple_start: Position? = none,  // The sharp cell whose ripple this commit is in the middle of.
+}
 
 Summary is Bytes { is_saved = true }
 
@@ -54,13 +60,16 @@ pub fn open_to_write(folder: Path, sizes: Sizes) -> Mesh {
   opened(tree.open_to_write(folder, sizes))
 }
 
-fn opened(take parts: tree.Opened) -> Mesh {
-  (cells, note) = take parts
-  summary = bytes.try_decode<Summary>(note) else fail Damaged { what: "the summary is corrupt" }
+fn opened(take cells: Tree) -> Mesh {
+  summary = bytes.try_decode<Summary>(cells.note)
+    else fail Damaged { what: "the summary is corrupt" }
   Mesh { tree: cells, summary }
 }
 
-pub fn Mesh.commit(edit self) { @tree.commit(bytes.encode(@summary)) }
+pub fn Mesh.commit(edit self, ripple_start: Position? = none) {
+  @summary.ripple_start = ripple_start
+  @tree.commit(bytes.encode(@summary))
+}
 
 pub fn Mesh.commit_number(self) -> Size { @tree.commit_number() }
 
@@ -110,10 +119,14 @@ pub fn Mesh.set_quantity(edit self, cell: Cell, quantity: Quantity) {
   @summary.total += quantity - cell.quantity
 }
 
+pub fn Mesh.split(edit self, split: Split) { @replace([split.whole], split.parts) }
+
 fn Mesh.replace(edit self, before: [Cell], after: [Cell]) {
   @tree.replace(before.map(run_of), after.map(run_of))
   @summary.cell_count += after.size - before.size
 }
+
+pub fn start_of(cell: Cell) -> Position { curve.position(cell.x, cell.y) }
 
 fn cell_of(run: Run) -> Cell {
   (x, y) = curve.point(run.start)
@@ -121,6 +134,5 @@ fn cell_of(run: Run) -> Cell {
 }
 
 fn run_of(cell: Cell) -> Run {
-  start = curve.position(cell.x, cell.y)
-  Run { start, scale: cell.side.trailing_zeros(), quantity: cell.quantity }
+  Run { start: start_of(cell), scale: cell.side.trailing_zeros(), quantity: cell.quantity }
 }

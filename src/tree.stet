@@ -11,34 +11,41 @@ pub data Sizes {
   cache_pages: Int = 2048,
 } where 8 <= leaf <= page.leaf_capacity and 8 <= branch <= page.branch_capacity
 
-pub type Tree { pager: Pager, root: Link, sizes: Sizes }
-
-// What's on disk after a commit: the tree, and the note that was committed with it.
-pub type Opened = (Tree, List<u8>)
+// `note` is what the caller committed together with the tree.
+pub type Tree { pager: Pager, root: Link, pub readonly note: List<u8>, sizes: Sizes }
 
 pub fn create(folder: Path, only: Run, sizes: Sizes) -> Tree {
   var pages = pager.create(folder, sizes.cache_pages)
   root = pages.add(:leaf([only]), 0)
-  Tree { pager: pages, root, sizes }
+  Tree { pager: pages, root, note: [], sizes }
 }
 
-pub fn open_to_read(folder: Path, sizes: Sizes) -> Opened {
+pub fn open_to_read(folder: Path, sizes: Sizes) -> Tree {
   (pages, head) = pager.open_to_read(folder, sizes.cache_pages)
-  (Tree { pager: pages, root: head.root, sizes }, head.note)
+  Tree { pager: pages, root: head.root, note: head.note, sizes }
 }
 
-pub fn open_to_write(folder: Path, sizes: Sizes) -> Opened {
+pub fn open_to_write(folder: Path, sizes: Sizes) -> Tree {
   (pages, head) = pager.open_to_write(folder, sizes.cache_pages)
-  (Tree { pager: pages, root: head.root, sizes }, head.note)
+  Tree { pager: pages, root: head.root, note: head.note, sizes }
 }
 
 // The number of the commit that this tree is, or that it will be if it has been changed.
 pub fn Tree.commit_number(self) -> Size { @root.commit }
 
-// Does nothing if the tree hasn't changed.
+// Does nothing if neither the tree nor the note has changed.
 pub fn Tree.commit(edit self, note: [u8]) {
-  if @pager.is_uncommitted(@root) { @pager.commit(Head { root: @root, note }) }
+  if not @pager.is_uncommitted(@root) {
+    if note == @note { return }
+    @make_root(@root)
+  }
+
+  @pager.commit(Head { root: @root, note })
+  @note = note
 }
+
+// The node is added again, since a commit is known by its root.
+fn Tree.make_root(edit self, link: Link) { @root = @pager.add(@pager.remove(link), link.height) }
 
 type Found = below(Link) | here(Run) | nowhere
 
@@ -94,11 +101,7 @@ pub fn Tree.replace(edit self, before: [Run], after: [Run]) {
 fn Tree.splice(edit self, run: Run, replacements: [Run]) {
   height = @root.height
   node = @spliced(@root, run, replacements)
-  if node is :branch([only]) {
-    // The child is added again, since a commit is known by its root.
-    @root = @pager.add(@pager.remove(only), only.height)
-    return
-  }
+  if node is :branch([only]) { return @make_root(only) }
 
   links = @store(node, height)
   @root = if links is [only] { only } else { @pager.add(:branch(links), height + 1) }

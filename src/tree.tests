@@ -46,8 +46,8 @@ fn Pair.reopened(take self) -> Pair {
   var closing = tree
   closing.commit("note")
   _ = take closing
-  (opened, note) = open_to_write("m", tiny)
-  expect note == "note".bytes
+  opened = open_to_write("m", tiny)
+  expect opened.note == "note".bytes
   Pair { tree: opened, model }
 }
 
@@ -81,11 +81,13 @@ test "a tree matches a plain list as it grows tall and shrinks back to one leaf"
   expect pair.tree.root.height == 0
 }
 
-test "a tree that hasn't changed makes no commit" {
+test "a commit is made only if the tree or its note has changed" {
   var pair = new_pair().reopened()
-  pair.tree.commit("")
+  pair.tree.commit("note")
   expect pair.tree.commit_number() == 1
-  pair = pair.reopened()
+
+  pair.tree.commit("another")
+  expect pair.tree.commit_number() == 2 and open_to_read("m", tiny).note == "another".bytes
 }
 
 test "a position past the last run is reported" {

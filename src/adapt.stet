@@ -1,0 +1,88 @@
+// Fits a mesh to its values, a few steps to a commit. Every step leaves a valid mesh, so a commit
+// may fall anywhere, even in the middle of a ripple.
+//
+// The next ripple always starts at the first sharp cell on the curve, and a commit records the one
+// that's under way. So the result doesn't depend on where the commits fall, or on a kill.
+import sorted { SortedSet }
+import ./cell { Cell }
+import ./curve { Position }
+import ./mesh { Mesh, start_of }
+import ./rules { Ripple, Threshold }
+
+pub type Batch = Int where it >= 1
+
+pub data Tally { threshold_splits: Int = 0, size_rule_splits: Int = 0, commits: Int = 0 }
+
+pub type Adapter {
+  threshold: Threshold,
+  ripple: Ripple?,
+  to_split: Sweep = Sweep {},
+  pub readonly tally: Tally = Tally {},
+}
+
+// Takes up any ripple that an earlier run left, if this threshold still calls for it.
+pub fn Adapter.new(edit target: Mesh, threshold: Threshold) -> Adapter {
+  at = target.summary.ripple_start else return Adapter { threshold, ripple: none }
+  cell = target.cell_on_curve(at)
+  Adapter { threshold, ripple: Ripple.start(cell, target.neighbors(cell), threshold) }
+}
+
+// Takes up to `batch` steps, and commits them. Returns false if there's no more to do.
+pub fn Adapter.commit_batch(edit self, edit target: Mesh, batch: Batch) -> Bool {
+  var steps = 0
+  while steps < batch and @split_one(edit target) { steps += 1 }
+
+  target.commit(ripple_start: @ripple.map(ripple => start_of(ripple.waiting[0])))
+  if steps > 0 { @tally.commits += 1 }
+  steps == batch
+}
+
+// Returns false if no cell needs to be split.
+fn Adapter.split_one(edit self, edit target: Mesh) -> Bool {
+  var ripple = @ripple.take() else @next_ripple(edit target) else return false
+  loop {
+    around = target.neighbors(ripple.waiting[ripple.waiting.size - 1])
+    split = ripple.advance(around) else continue
+    target.split(split)
+
+    // Only the new cells, and those that were smaller than the old one, can have become sharp.
+    for part in split.parts { @to_split.revisit(start_of(part)) }
+    for other in around {
+      if other.side < split.whole.side { @to_split.revisit(start_of(other)) }
+    }
+
+    if ripple.waiting.is_empty() {
+      @tally.threshold_splits += 1
+    } else {
+      @tally.size_rule_splits += 1
+      @ripple = ripple
+    }
+
+    return true
+  }
+}
+
+fn Adapter.next_ripple(edit self, edit target: Mesh) -> Ripple? {
+  while @to_split.next(edit target) is some(cell) {
+    if cell.side == 1 { continue }  // It can't be split, so its neighbors needn't be looked up.
+    if Ripple.start(cell, target.neighbors(cell), @threshold) is some(ripple) { return ripple }
+  }
+
+  none
+}
+
+// One pass along the curve, which first goes back to any place that has changed behind it.
+type Sweep { reached: Int = 0, behind: SortedSet<Position> = SortedSet.new() }
+
+fn Sweep.next(edit self, edit target: Mesh) -> Cell? {
+  if @behind.pop_first() is some(at) { return target.cell_on_curve(at) }
+  if @reached == target.summary.levels.curve_length() { return none }
+
+  cell = target.cell_on_curve(@reached)
+  @reached = start_of(cell) + cell.side * cell.side
+  cell
+}
+
+fn Sweep.revisit(edit self, at: Position) {
+  if at < @reached { _ = @behind.add(at) }
+}
