@@ -2,21 +2,28 @@
 // may fall anywhere, even in the middle of a ripple.
 //
 // The next ripple always starts at the first sharp cell on the curve, and a commit records the one
-// that's under way. So the result doesn't depend on where the commits fall, or on a kill.
+// that's under way. Once no cell is sharp, the next merge is always the first that's allowed. So
+// the result doesn't depend on where the commits fall, or on a kill.
 import sorted { SortedSet }
-import ./cell { Cell }
+import ./cell { Cell, join }
 import ./curve { Position }
 import ./mesh { Mesh, start_of }
-import ./rules { Ripple, Threshold }
+import ./rules { Merge, Ripple, Threshold }
 
 pub type Batch = Int where it >= 1
 
-pub data Tally { threshold_splits: Int = 0, size_rule_splits: Int = 0, commits: Int = 0 }
+pub data Tally {
+  threshold_splits: Int = 0,
+  size_rule_splits: Int = 0,
+  merges: Int = 0,
+  commits: Int = 0,
+}
 
 pub type Adapter {
   threshold: Threshold,
   ripple: Ripple?,
   to_split: Sweep = Sweep {},
+  to_merge: Sweep = Sweep {},
   pub readonly tally: Tally = Tally {},
 }
 
@@ -30,7 +37,7 @@ pub fn Adapter.new(edit target: Mesh, threshold: Threshold) -> Adapter {
 // Takes up to `batch` steps, and commits them. Returns false if there's no more to do.
 pub fn Adapter.commit_batch(edit self, edit target: Mesh, batch: Batch) -> Bool {
   var steps = 0
-  while steps < batch and @split_one(edit target) { steps += 1 }
+  while steps < batch and (@split_one(edit target) or @merge_one(edit target)) { steps += 1 }
 
   target.commit(ripple_start: @ripple.map(ripple => start_of(ripple.waiting[0])))
   if steps > 0 { @tally.commits += 1 }
@@ -69,6 +76,37 @@ fn Adapter.next_ripple(edit self, edit target: Mesh) -> Ripple? {
   }
 
   none
+}
+
+// Returns false if no cells can be merged. The sweep looks at each four by way of the first.
+fn Adapter.merge_one(edit self, edit target: Mesh) -> Bool {
+  while @to_merge.next(edit target) is some(first) {
+    if first.side >= target.summary.levels.base_side() { continue }
+    start = start_of(first)
+    if start != parent_start(first) { continue }
+
+    var parts = [first; 4]
+    for i in 1..4 {
+      parts[i] = target.cell_on_curve(start + i * first.side * first.side)
+    }
+
+    whole = join(parts) else continue
+    around = target.neighbors(whole)
+    merge = Merge.of(parts, around, @threshold) else continue
+    target.merge(merge)
+
+    @to_merge.revisit(parent_start(whole))
+    for other in around { @to_merge.revisit(parent_start(other)) }
+    @tally.merges += 1
+    return true
+  }
+
+  false
+}
+
+// Where the square that this cell is a quarter of starts.
+fn parent_start(cell: Cell) -> Position {
+  curve.position(cell.x - cell.x % (2 * cell.side), cell.y - cell.y % (2 * cell.side))
 }
 
 // One pass along the curve, which first goes back to any place that has changed behind it.

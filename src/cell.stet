@@ -42,6 +42,23 @@ pub fn Cell.quarters(self) -> [Cell; 4] {
   ]
 }
 
+// Undoes a split. Returns none unless the parts are the quarters of one square, in order.
+pub fn join(parts: [Cell; 4]) -> Cell? {
+  claim if result is some(whole) { are_quarters(parts, whole) }
+  claim every whole: Cell {
+    if are_quarters(parts, whole) { result == whole }
+  }
+
+  first = parts[0]
+  for i, part in parts {
+    is_in_place = part.x == first.x + i % 2 * first.side and part.y == first.y + i / 2 * first.side
+    if part.side != first.side or not is_in_place { return none }
+  }
+
+  quantity = first.quantity + parts[1].quantity + parts[2].quantity + parts[3].quantity
+  Cell { ..first, side: 2 * first.side, quantity }
+}
+
 // The parts are the four quarters of the whole, and together they hold what it holds.
 pub spec fn are_quarters(parts: [Cell; 4], whole: Cell) -> Bool {
   (every i in 0..4 {

@@ -17,7 +17,7 @@ import ./tree { Sizes }
 type Command =
   | init(folder: cli.File, Init)                 // make a new mesh, as an even grid
   | apply(folder: cli.File, changes: cli.File?)  // set, add or move quantities, all or nothing
-  | adapt(folder: cli.File, Adapt)               // split sharp cells
+  | adapt(folder: cli.File, Adapt)               // split sharp cells, and merge calm ones
   | cell(folder: cli.File, x: Int, y: Int)       // print the cell at a point
   | export(folder: cli.File)                     // print every cell
   | status(folder: cli.File)                     // print the mesh's levels, size and total
@@ -108,6 +108,7 @@ fn adapt_fully(folder: Path, options: Adapt, sizes: Sizes) {
 
   Console.print("splits for the threshold {adapter.tally.threshold_splits}")
   Console.print("splits for the size rule {adapter.tally.size_rule_splits}")
+  Console.print("merges {adapter.tally.merges}")
   Console.print("commits {adapter.tally.commits}")
 }
 

@@ -154,17 +154,34 @@ test "a damaged file is reported, and never read as a mesh" (
   })
 }
 
+fn tally(sharp: Int, rippled: Int, merges: Int, commits: Int) -> Text {
+  "splits for the threshold {sharp}\nsplits for the size rule {rippled}\n"
+    + "merges {merges}\ncommits {commits}\n"
+}
+
 test "adapt splits both sides of a sharp edge, and nothing that's at the threshold" with scenarios {
   with_tool(() => {
     _ = output("init m --base-level 2 --max-level 3")
     _ = output("apply m", input: "set 0 0 40")
-    expect output("adapt m --threshold 40")
-      == "splits for the threshold 0\nsplits for the size rule 0\ncommits 0\n"
-    expect output("adapt m --threshold 30 --batch 3")
-      == "splits for the threshold 4\nsplits for the size rule 0\ncommits 2\n"
+    expect output("adapt m --threshold 40") == tally(0, 0, 0, commits: 0)
+    expect output("adapt m --threshold 30 --batch 3") == tally(4, 0, 0, commits: 2)
     expect output("cell m 1 1") == csv(["1,1,1,3,10"])
     expect output("cell m 3 3") == csv(["3,3,1,3,0"])
     expect output("cell m 4 0") == csv(["4,0,2,2,0"])
     expect run_command("adapt m --threshold 0").exit_code == 2
+  })
+}
+
+test "a calm mesh merges back to its base level, and no further" with scenarios {
+  with_tool(() => {
+    _ = output("init m --base-level 1 --max-level 4 --total 4000")
+    even = output("export m")
+    _ = output("apply m", input: "move 0 0 15 15 900")
+    _ = output("adapt m --threshold 2")
+    expect output("cell m 7 7").contains("7,7,1,4,")
+
+    _ = output("adapt m --threshold 5000")
+    _ = output("apply m", input: "move 15 15 0 0 900")
+    expect output("export m") == even
   })
 }

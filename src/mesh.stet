@@ -4,7 +4,7 @@ import ./cell { Cell, Level, Quantity, Side }
 import ./curve { Position }
 import ./page { Run }
 import ./pager { Damaged }
-import ./rules { Split }
+import ./rules { Merge, Split }
 import ./tree { Sizes, Tree }
 
 // Level 0 is the whole area, and each level halves the side. Every cell's level is in this range.
@@ -120,6 +120,8 @@ pub fn Mesh.set_quantity(edit self, cell: Cell, quantity: Quantity) {
 }
 
 pub fn Mesh.split(edit self, split: Split) { @replace([split.whole], split.parts) }
+
+pub fn Mesh.merge(edit self, merge: Merge) { @replace(merge.parts, [merge.whole]) }
 
 fn Mesh.replace(edit self, before: [Cell], after: [Cell]) {
   @tree.replace(before.map(run_of), after.map(run_of))

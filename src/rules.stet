@@ -1,6 +1,7 @@
-// Decides which cells are split. The mesh takes only a Split, and only this module can make one.
+// Decides which cells are split and merged. The mesh changes shape only by a Split or a Merge, and
+// only this module can make those.
 // Wherever a function takes `around`, that has to list every cell that touches the one in question.
-import ./cell { Cell, are_quarters }
+import ./cell { Cell, are_quarters, join }
 
 // Below 1, the remainder of a split would count as a sharp difference.
 pub type Threshold = Int where it >= 1
@@ -119,4 +120,54 @@ pub fn Ripple.advance(edit self, around: [Cell]) -> Split? {
 
   _ = @waiting.pop()
   split
+}
+
+pub type Merge {
+  pub readonly whole: Cell,
+  pub readonly parts: [Cell; 4],
+  pub readonly around: ProofOnly<List<Cell>>,
+}
+  claim are_quarters(@parts, @whole)
+  // The whole won't be two levels coarser than a neighbor.
+  claim every other in @around { not @whole.touches(other) or 2 * other.side >= @whole.side }
+
+// Merges four quarters unless the size rule or the threshold needs them apart. `around` is for the
+// square that they make up.
+pub fn Merge.of(parts: [Cell; 4], around: [Cell], threshold: Threshold) -> Merge? {
+  claim if result is some(merge) { merge.parts == parts and merge.around == around }
+  claim every whole: Cell {
+    if are_quarters(parts, whole) {
+      (result is none) == must_stay_split(whole, parts, around, threshold)
+    }
+  }
+
+  whole = try join(parts)
+  if around.any(other => whole.touches(other) and 2 * other.side < whole.side) { return none }
+  if is_sharp(whole, around, threshold) { return none }
+  for part in parts {
+    if is_sharp(part, parts, threshold) or is_sharp(part, around, threshold) { return none }
+  }
+
+  Merge { whole, parts, around: proof_only(around) }
+}
+
+spec fn must_stay_split(
+  whole: Cell,
+  parts: [Cell; 4],
+  around: [Cell],
+  threshold: Threshold,
+) -> Bool {
+  (any other in around { whole.touches(other) and 2 * other.side < whole.side })
+    or is_sharp(whole, around, threshold)
+    or any part in parts {
+      is_sharp(part, parts, threshold) or is_sharp(part, around, threshold)
+    }
+}
+
+// A merged cell that isn't sharp doesn't make a neighbor sharp, so merging calls for no more
+// splits.
+pub proof fn merges_are_steady(whole: Cell, other: Cell, threshold: Threshold) {
+  require other.side == whole.side or 2 * other.side == whole.side
+  require not differs_sharply(whole, other, threshold)
+  claim not differs_sharply(other, whole, threshold)
 }

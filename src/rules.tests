@@ -32,3 +32,21 @@ test "a ripple splits the larger neighbor first" {
   expect ripple.advance([square(4, 4, 2, 0)]) is some(second) and second.whole == sharp
   expect ripple.waiting.is_empty()
 }
+
+fn merges(quantities: [Int; 4], neighbor: Cell) -> Bool {
+  parts = [
+    square(0, 0, 2, quantities[0]),
+    square(2, 0, 2, quantities[1]),
+    square(0, 2, 2, quantities[2]),
+    square(2, 2, 2, quantities[3]),
+  ]
+  Merge.of(parts, [neighbor], 10) is not none
+}
+
+test "quarters merge only if they're calm, and would stay calm and gentle as one cell" {
+  expect merges([100, 100, 90, 100], square(4, 0, 4, 400))
+  expect not merges([100, 100, 89, 100], square(4, 0, 4, 390))  // Two quarters differ.
+  expect not merges([90, 100, 90, 90], square(4, 0, 2, 89))  // A quarter differs from a neighbor.
+  expect not merges([100, 100, 100, 100], square(4, 0, 4, 411))  // The whole would be sharp.
+  expect not merges([100, 100, 100, 100], square(4, 4, 1, 25))  // The step would be two levels.
+}
