@@ -1,0 +1,121 @@
+import random
+import system { FakeDisk }
+import ./audit
+import ./changes
+import ./mesh { Levels }
+import ./model as plain { Model, Square, covers_once, is_gentle }
+import ./tree { Sizes }
+
+with Fs, Disk, FileInfo, FileControl = FakeDisk.new()
+
+const tiny = Sizes { leaf: 8, branch: 8, cache_pages: 12 }
+
+fn committed_squares() -> List<Square> {
+  var source = mesh.open_to_read("m", tiny), squares = List<Square>()
+  source.each_cell(cell => {
+    squares.push(Square { x: cell.x, y: cell.y, side: cell.side, quantity: cell.quantity })
+  })
+
+  squares
+}
+
+fn set(x: Int, y: Int, quantity: Int) {
+  var target = mesh.open_to_write("m", tiny)
+  changes.apply_line(edit target, "set {x} {y} {quantity}")
+  target.commit()
+}
+
+data Outcome { is_done: Bool, tally: Tally }
+
+// Runs adapt, and drops it after some commits as a kill would.
+fn adapt_for(commits: Int, threshold: Int, batch: Int, after_commit: fn()) -> Outcome {
+  var target = mesh.open_to_write("m", tiny)
+  var adapter = Adapter.new(edit target, threshold)
+  for _ in 0..commits {
+    has_more = adapter.commit_batch(edit target, batch)
+    after_commit()
+    if not has_more { return Outcome { is_done: true, tally: adapter.tally } }
+  }
+
+  Outcome { is_done: false, tally: adapter.tally }
+}
+
+fn adapt_fully(threshold: Int) -> Tally {
+  adapt_for(1_000_000, threshold, 64, () => {}).tally
+}
+
+// Changes and adapts a mesh several times, with kills, and returns the model that it has matched.
+fn compare_with_model(seed: u64) -> Model {
+  var rng = random.new(seed)
+  mesh.create("m", Levels { base: 1, max: 4 }, rng.below(300), tiny)
+  var model = Model { squares: committed_squares(), base_side: 8 }, tallies = List<Tally>()
+  for _ in 0..6 {
+    // Thresholds near the quantities give uneven meshes and many ties.
+    scale = [4, 40, 400][rng.below(3)]
+    for _ in 0..rng.below(4) {
+      square = model.squares[rng.below(model.squares.size)]
+      quantity = rng.below(4 * scale)
+      set(square.x, square.y, quantity)
+      model.set(square.x, square.y, quantity)
+    }
+
+    threshold = 1 + rng.below(scale)
+    total = model.squares.sum(square => square.quantity)
+    loop {
+      outcome = adapt_for(1 + rng.below(6), threshold, 1 + rng.below(5), () => {
+        squares = committed_squares()
+        expect is_gentle(squares) and covers_once(squares, 16)
+        expect squares.sum(square => square.quantity) == total
+      })
+
+      tallies.push(outcome.tally)
+      if outcome.is_done { break }
+    }
+
+    model.adapt(threshold)
+    expect committed_squares() == model.squares
+    expect adapt_fully(threshold) == Tally {}
+  }
+
+  expect tallies.sum(tally => tally.threshold_splits) == model.threshold_splits
+  expect tallies.sum(tally => tally.size_rule_splits) == model.size_rule_splits
+  expect tallies.sum(tally => tally.merges) == model.merges
+  model
+}
+
+test "however often it's stopped, adapt matches the model, and every commit is valid" (seed: u64) {
+  set_time_limit(120s)
+  _ = compare_with_model(seed)
+}
+
+test "the comparison reaches ripples and merges" {
+  model = compare_with_model(1)
+  expect model.threshold_splits > 10 and model.size_rule_splits > 3 and model.merges > 10
+}
+
+test "an even spread is never split, even by the lowest threshold" (total: Size) {
+  mesh.create("m", Levels { base: 2, max: 6 }, total, tiny)
+  expect adapt_fully(1) == Tally {}
+}
+
+test "the longest ripple crosses every level, and is valid after each of its steps" {
+  // This leaves a staircase of three cells at each level, down to a corner of the area.
+  mesh.create("m", Levels { base: 1, max: 31 }, 0, tiny)
+  for _ in 1..30 {
+    set(0, 0, 1000)
+    for square in committed_squares()[1..4] { set(square.x, square.y, 0) }
+    _ = adapt_fully(999)
+  }
+
+  expect committed_squares().size == 91
+
+  set(2, 2, 1000)
+  outcome = adapt_for(87, 999, 1, () => {
+    var source = mesh.open_to_read("m", tiny)
+    audit.check(edit source)
+    expect source.summary.ripple_start == curve.position(2, 2)
+  })
+
+  expect outcome.tally == Tally { size_rule_splits: 87, commits: 87 }
+  expect adapt_for(1, 999, 1, () => {}).tally == Tally { threshold_splits: 1, commits: 1 }
+}

@@ -1,0 +1,102 @@
+// A slow, plain mesh, written from README.md's rules. It shares no code with the engine.
+
+pub data Square { x: Int, y: Int, side: Int, quantity: Int }
+
+// The squares are in the order of the curve.
+pub data Model {
+  squares: List<Square>,
+  base_side: Int,
+  threshold_splits: Int = 0,
+  size_rule_splits: Int = 0,
+  merges: Int = 0,
+}
+
+fn touch(a: Square, b: Square) -> Bool {
+  max(a.x, b.x) <= min(a.x + a.side, b.x + b.side)
+    and max(a.y, b.y) <= min(a.y + a.side, b.y + b.side)
+}
+
+fn is_sharp(square: Square, squares: [Square], threshold: Int) -> Bool {
+  squares.any(other => touch(square, other) and distance(square, other) > threshold)
+}
+
+fn distance(square: Square, other: Square) -> Int {
+  if other.side > square.side { return (4 * square.quantity - other.quantity).abs() / 4 }
+  if other.side < square.side { return (square.quantity - 4 * other.quantity).abs() - 3 }
+  (square.quantity - other.quantity).abs()
+}
+
+pub fn is_gentle(squares: [Square]) -> Bool {
+  squares.all(a => squares.all(b => a.side <= 2 * b.side or not touch(a, b)))
+}
+
+pub fn covers_once(squares: [Square], width: Int) -> Bool {
+  var counts = List.filled(width * width, 0)
+  for square in squares {
+    if square.x + square.side > width or square.y + square.side > width { return false }
+    for y in square.y..square.y + square.side {
+      for x in square.x..square.x + square.side { counts[y * width + x] += 1 }
+    }
+  }
+
+  counts.all(count => count == 1)
+}
+
+pub fn Model.set(edit self, x: Int, y: Int, quantity: Int) {
+  for edit square in @squares {
+    if square.x <= x < square.x + square.side and square.y <= y < square.y + square.side {
+      square.quantity = quantity
+    }
+  }
+}
+
+pub fn Model.adapt(edit self, threshold: Int) {
+  while @split_first(threshold) or @merge_first(threshold) {}
+}
+
+fn Model.split_first(edit self, threshold: Int) -> Bool {
+  sharp = copy @squares.first_where(it => it.side > 1 and is_sharp(it, @squares, threshold))
+  @split(sharp else return false)
+  @threshold_splits += 1
+  true
+}
+
+fn Model.split(edit self, square: Square) {
+  while @squares.find_where(it => it.side > square.side and touch(it, square)) is some(larger) {
+    @split(@squares[larger])
+    @size_rule_splits += 1
+  }
+
+  index = @squares.find(square) else panic("only larger squares were split meanwhile")
+  _ = @squares.remove(index)
+  side = square.side / 2
+  for i, (right, down) in [(0, 0), (1, 0), (0, 1), (1, 1)] {
+    quantity = (square.quantity + 3 - i) / 4
+    @squares.insert(index + i, Square {
+      x: square.x + right * side,
+      y: square.y + down * side,
+      side,
+      quantity,
+    })
+  }
+}
+
+fn Model.merge_first(edit self, threshold: Int) -> Bool {
+  for index in 0..@squares.size - 3 {
+    parts = copy @squares[index..index + 4]
+    whole = Square { ..parts[0], side: 2 * parts[0].side, quantity: parts.sum(it => it.quantity) }
+    is_square = whole.x % whole.side == 0
+      and whole.y % whole.side == 0
+      and parts.all(it => 2 * it.side == whole.side)
+    if not is_square or whole.side > @base_side { continue }
+    if parts.any(it => is_sharp(it, @squares, threshold)) { continue }
+
+    merged = copy @squares[..index] + [whole] + @squares[index + 4..]
+    if is_sharp(whole, merged, threshold) or not is_gentle(merged) { continue }
+    @squares = merged
+    @merges += 1
+    return true
+  }
+
+  false
+}
