@@ -23,7 +23,10 @@ pub data InDoubt { cause: io.Error }
 // `note` is for the caller, who commits it together with the tree.
 pub data Head { root: Link, note: List<u8> }
 
-Head is Bytes { is_saved = true }
+// Each of the file's first `page_count` pages has been written and synced.
+data SavedHead { head: Head, page_count: Number }
+
+SavedHead is Bytes { is_saved = true }
 
 pub type Pager {
   folder: Path,
@@ -53,7 +56,7 @@ pub fn open_to_read(folder: Path, cache_pages: Int) -> (Pager, Head) {
   // The lock comes first, or the head's pages could be reused before it's taken.
   file = io.open("{folder}/mesh.pages")
   file.lock(shared: true)
-  head = read_head(folder)
+  head = read_head(folder).head
   space = Space.new(0, Set())
   (Pager { folder, file, turn: none, cache_pages, last_commit: head.root.commit, space }, head)
 }
@@ -63,14 +66,17 @@ pub fn open_to_write(folder: Path, cache_pages: Int) -> (Pager, Head) {
 
   turn = io.lock("{folder}/")
   file = io.open_to_write("{folder}/mesh.pages", create: false)
-  head = read_head(folder)
-  var space = find_space(file, head.root)
+  SavedHead { head, page_count } = read_head(folder)
+  var space = find_space(file, head.root, page_count)
+  if has_no_readers(file) { space.note_no_readers() }
+  space.trim()
 
   // The last writer may have died before this head was durable. A power cut would then bring back
   // the one before, whose pages are about to be reused.
-  save_head(folder, head)
-  if has_no_readers(file) { space.note_no_readers() }
-  space.trim()
+  save_head(folder, SavedHead { head, page_count: space.page_count })
+
+  // This also cuts off what an unfinished commit added. If its sync failed, the system may never
+  // save those blocks, even if they're written again.
   file.resize(space.page_count * page.size)
   (Pager { folder, file, turn, cache_pages, last_commit: head.root.commit, space }, head)
 }
@@ -94,7 +100,6 @@ pub fn Pager.is_uncommitted(self, link: Link) -> Bool { link.commit > @last_comm
 pub fn Pager.remove(edit self, link: Link) -> Node {
   node = @cache.swap_remove(link.page) else read_node(@file, link)
   if @is_uncommitted(link) {
-    _ = @unwritten.swap_remove(link.page)
     @space.release_uncommitted(link.page)
   } else {
     @space.release_committed(link.page)
@@ -124,7 +129,8 @@ pub fn Pager.commit(edit self, head: Head) {
   if has_no_readers(@file) { @space.note_no_readers() }
   @write_out()
   @file.sync()
-  save_head(@folder, head) catch cause { fail InDoubt { cause } }
+  saved = SavedHead { head, page_count: @space.page_count }
+  save_head(@folder, saved) catch cause { fail InDoubt { cause } }
   @last_commit += 1
   @space.note_commit()
 }
@@ -137,9 +143,15 @@ pub fn Pager.make_room(edit self) {
   @cache.clear()
 }
 
+// A page that has been given up again is written blank, so that the file never has a hole.
 fn Pager.write_out(edit self) {
   for number in @unwritten {
-    @file.write_at(number * page.size, page.encode(@cache[number], number, @last_commit + 1))
+    contents = match @cache.get(number) {
+      some(node) => page.encode(node, number, @last_commit + 1)
+      none => List.filled(page.size, u8(0))
+    }
+
+    @file.write_at(number * page.size, contents)
   }
 
   @unwritten.clear()
@@ -152,8 +164,11 @@ fn has_no_readers(file: io.File) -> Bool {
 }
 
 // No list of free pages is saved, since the branches, which are few, name every page that's in use.
-fn find_space(file: io.File, root: Link) -> Space {
-  page_count = file.size() / page.size
+fn find_space(file: io.File, root: Link, page_count: Number) -> Space {
+  if file.size() < page_count * page.size {
+    fail Damaged { what: "page {file.size() / page.size} is missing" }
+  }
+
   var in_use = Set<Number>(), pending: List<Link> = [root]
   while pending.pop() is some(link) {
     if link.page >= page_count { fail Damaged { what: "page {link.page} is missing" } }
@@ -170,17 +185,17 @@ fn read_node(file: io.File, link: Link) -> Node {
   page.decode(contents, link) else fail Damaged { what: "page {link.page} is corrupt" }
 }
 
-fn save_head(folder: Path, head: Head) {
-  body = bytes.encode(head)
+fn save_head(folder: Path, saved: SavedHead) {
+  body = bytes.encode(saved)
   io.save("{folder}/mesh.head", concat([crc.crc32c(0, body).le_bytes(), body]))
 }
 
-fn read_head(folder: Path) -> Head {
+fn read_head(folder: Path) -> SavedHead {
   decode_head(io.read("{folder}/mesh.head")) else fail Damaged { what: "the head is corrupt" }
 }
 
-fn decode_head(contents: [u8]) -> Head? {
+fn decode_head(contents: [u8]) -> SavedHead? {
   checksum = try contents.le32(0)
   if checksum != crc.crc32c(0, contents[4..]) { return none }
-  bytes.try_decode<Head>(contents[4..])
+  bytes.try_decode<SavedHead>(contents[4..])
 }

@@ -77,3 +77,46 @@ test "damage to either file is reported" {
   Fs.files["m/mesh.head"][9] ^= 1
   expect holds(1) fails Damaged { what: "the head is corrupt" }
 }
+
+// A block that was first written before a failed sync is never saved, even if it's written again,
+// until the file has been cut back before it.
+test "a commit doesn't reuse the space that a failed sync added, though a reader was there" {
+  create_with(0)
+  reader = open_to_read("m", 4)
+  fail_to_commit()
+
+  var (pager, head) = open_to_write("m", 4)
+  _ = take reader
+  for quantity in [1, 2] {
+    _ = pager.remove(head.root)
+    head.root = pager.add(leaf_of(quantity), 0)
+    pager.commit(head)
+  }
+
+  _ = take pager
+  Disk.restart(0)
+  expect holds(2)
+}
+
+test "a commit leaves no hole in the file for a failed sync to fill" {
+  var pager = create("m", 4)
+  dropped = pager.add(leaf_of(0), 0)
+  root = pager.add(leaf_of(0), 0)
+  _ = pager.remove(dropped)
+  pager.commit(Head { root, note: [] })
+  _ = take pager
+
+  fail_to_commit()
+  commit_each([1])
+  Disk.restart(0)
+  expect holds(1)
+}
+
+fn fail_to_commit() {
+  var (pager, head) = open_to_write("m", 4)
+  _ = pager.remove(head.root)
+  _ = pager.add(leaf_of(9), 0)
+  head.root = pager.add(leaf_of(9), 0)
+  Disk.failing_syncs = 1
+  expect pager.commit(head) fails io.Error { .. }
+}
