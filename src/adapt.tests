@@ -1,3 +1,4 @@
+import io
 import random
 import system { FakeDisk }
 import ./audit
@@ -91,6 +92,27 @@ test "however often it's stopped, adapt matches the model, and every commit is v
 test "the comparison reaches ripples and merges" {
   model = compare_with_model(1)
   expect model.threshold_splits > 10 and model.size_rule_splits > 3 and model.merges > 10
+}
+
+// Returns the mesh after each step of an adapt that's restarted after every so many.
+fn history(seed: u64, steps_in_a_run: Int) -> List<List<Square>> {
+  var rng = random.new(seed), meshes = List<List<Square>>()
+  io.remove_tree("m")
+  mesh.create("m", Levels { base: 1, max: 4 }, 0, tiny)
+  for threshold in [300, 100, 30] {
+    for _ in 0..3 { set(rng.below(16), rng.below(16), rng.below(1000)) }
+    while not adapt_for(steps_in_a_run, threshold, 1, () => {
+      squares = committed_squares()
+      if meshes.last() != squares { meshes.push(squares) }
+    }).is_done {}
+  }
+
+  meshes
+}
+
+test "a restart changes neither the steps nor their order" (seed: u64) {
+  set_time_limit(120s)
+  expect history(seed, 1) == history(seed, 1_000_000)
 }
 
 test "an even spread is never split, even by the lowest threshold" (total: Size) {

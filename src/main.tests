@@ -1,6 +1,8 @@
 // These tests run the whole command on a simulated machine.
+import sim
 import server/scenarios {
-  CommandResult, check_all_or_nothing, check_concurrent, read_file_bytes, run_command, write_file,
+  CommandResult, check_all_or_nothing, check_concurrent, read_file_bytes, run_command, power_loss,
+  set_disk_fault, start_command, write_file,
 }
 
 // With these sizes, a few dozen cells make a tree of several levels, and overflow the cache.
@@ -183,5 +185,89 @@ test "a calm mesh merges back to its base level, and no further" with scenarios 
     _ = output("adapt m --threshold 5000")
     _ = output("apply m", input: "move 15 15 0 0 900")
     expect output("export m") == even
+  })
+}
+
+// Makes a staircase down to the first corner, with a sharp cell at its foot whose split has to
+// ripple up the steps. The opposite corner is refined and then calmed, so that it can merge.
+fn prepare_ripple(folder: Str) {
+  _ = output("init {folder} --base-level 1 --max-level 6")
+  for (side, far_quantity) in [(32, 0), (16, 0), (8, 1010), (4, 1300)] {
+    steps = "set 0 0 1000\nset 0 {side} 0\nset {side} 0 0\nset {side} {side} 0"
+    _ = output("apply {folder}", input: "{steps}\nset 63 63 {far_quantity}")
+    _ = output("adapt {folder} --threshold 999")
+  }
+
+  _ = output("apply {folder}", input: "set 2 2 1000\nset 63 63 0")
+}
+
+fn total_line(folder: Str) -> Text { output("status {folder}").lines()[3] }
+
+const small_commits = "adapt m --threshold 999 --batch 2"
+
+// `fail_somehow` runs `small_commits` under faults.
+fn expect_recovery(fail_somehow: fn() -> CommandResult) {
+  with_tool(() => {
+    prepare_ripple("calm")
+    expect output("adapt calm --threshold 999 --batch 2") == tally(1, 9, 4, commits: 7)
+    prepare_ripple("m")
+
+    result = fail_somehow()
+    expect output("check m") == "ok\n" and total_line("m") == total_line("calm")
+    if result.exit_code != 0 { _ = output(small_commits) }
+
+    power_loss()
+    expect output("export m") == output("export calm")
+    expect not output("status m").contains("unfinished")
+  })
+}
+
+// Disk errors and power cuts are simulated apart. Together, the simulation demands that every byte
+// of a failed sync is written again, even in a free page that's never read. The next test has both.
+test "whatever fails in a ripple, the mesh is valid, and adapt can finish it" with scenarios {
+  left_out = each(sim.FaultKind.error, :power_loss)
+  expect_recovery(() => simulate(except: [left_out], () => run_command(small_commits)))
+}
+
+test "whichever sync fails, what the next adapt commits survives a power cut" with scenarios {
+  good_syncs = each(0..23)  // Opening takes two, and each commit three.
+  expect_recovery(() => {
+    set_disk_fault(:error_after(good_syncs), checks_next_run: false)
+    result = run_command(small_commits)
+    expect result.exit_code == 4
+    set_disk_fault(:ok)
+    result
+  })
+}
+
+test "a ripple that was cut short shows in status" with scenarios {
+  with_tool(() => {
+    prepare_ripple("m")
+    set_disk_fault(:error_after(6))
+    expect run_command("adapt m --threshold 999 --batch 1").exit_code == 4
+    set_disk_fault(:ok)
+    expect output("status m").ends_with("unfinished ripple from 2 2\n")
+    expect output("check m") == "ok\n"
+  })
+}
+
+test "two adapts, an apply and a check all run at once" with scenarios {
+  with_tool(() => {
+    prepare_ripple("m")
+    total = total_line("m")
+    write_file("move", "move 2 2 31 31 100")
+    commands: List<Text> = [
+      "adapt m --threshold 999 --batch 1",
+      "check m",
+      "apply m move",
+      "adapt m --threshold 500",
+    ]
+    simulate(only: [], () => {
+      for process in commands.map(command => start_command(command)) {
+        expect process.wait_for_exit(1m) == 0
+      }
+    })
+
+    expect output("check m") == "ok\n" and total_line("m") == total
   })
 }
