@@ -19,7 +19,7 @@ type Command =
   | apply(folder: cli.File, changes: cli.File?)  // set, add or move quantities, all or nothing
   | adapt(folder: cli.File, Adapt)               // split sharp cells, and merge calm ones
   | cell(folder: cli.File, x: Int, y: Int)       // print the cell at a point
-  | export(folder: cli.File)                     // print every cell
+  | export(folder: cli.File, Export)             // print every cell
   | status(folder: cli.File)                     // print the mesh's levels, size and total
   | check(folder: cli.File)                      // read the whole mesh, and check its rules
 
@@ -34,7 +34,12 @@ data Adapt {
   batch: Batch = 64,     // commit after this many steps
 }
 
+data Export {
+  format: export.Format = :csv,  // a table or a picture
+}
+
 Command is cli.Cli
+Export is cli.Cli { format as "--format" }
 
 table Failure | exit_code: u8 {
   refused     | 1
@@ -74,7 +79,7 @@ fn perform(command: Command, sizes: Sizes) {
     :apply(folder, input) => apply(folder.path(), input?.path(), sizes)
     :adapt(folder, options) => adapt_fully(folder.path(), options, sizes)
     :cell(folder, x, y) => print_cell(folder.path(), x, y, sizes)
-    :export(folder) => print_cells(folder.path(), sizes)
+    :export(folder, options) => print_cells(folder.path(), options.format, sizes)
     :status(folder) => print_status(folder.path(), sizes)
     :check(folder) => check(folder.path(), sizes)
   }
@@ -118,9 +123,9 @@ fn print_cell(folder: Path, x: Int, y: Int, sizes: Sizes) {
   Console.print(export.csv_of_cell(cell, source.summary.levels))
 }
 
-fn print_cells(folder: Path, sizes: Sizes) {
+fn print_cells(folder: Path, format: export.Format, sizes: Sizes) {
   var source = mesh.open_to_read(folder, sizes)
-  io.with_stdout(add => export.write_csv(edit source, add))
+  io.with_stdout(add => export.write(edit source, format, add))
 }
 
 fn print_status(folder: Path, sizes: Sizes) {
