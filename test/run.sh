@@ -10,3 +10,10 @@ code=0
 "$PROGRAM" export missing 2> err || code=$?
 test "$code" = 1
 grep -q "there's no mesh" err
+
+# The demo gives small cells at the wing's edge, and large ones far from it.
+sh "$(dirname "$0")/../examples/wing.sh" "$PROGRAM" > /dev/null
+test "$("$PROGRAM" check wing)" = ok
+"$PROGRAM" cell wing 1000 10 | grep -q '^960,0,64,4,'
+"$PROGRAM" cell wing 200 373 | grep -q '^[0-9]*,[0-9]*,[12],'
+grep -q '</svg>' wing.svg

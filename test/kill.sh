@@ -1,0 +1,51 @@
+#!/bin/sh
+# Kills real runs of adapt, and exports the mesh as they write. Every export has to be a valid mesh,
+# and the last has to equal that of a run that was left alone.
+set -eu
+
+# Checks an export without the program's help. The mesh is 1024 wide.
+verify() {
+  awk -F, -v total="$2" '
+    function is_cell(x, y, side) { return (x - x % side "," y - y % side "," side) in cells }
+    NR > 1 { cells[$1 "," $2 "," $3]++; area += $3 * $3; sum += $5 }
+    END {
+      if (area != 1024 * 1024 || sum != total) { print "wrong area or total"; exit 1 }
+      for (key in cells) {
+        split(key, cell, ","); x = cell[1]; y = cell[2]; side = cell[3]
+        if (cells[key] > 1 || x % side || y % side) { print "bad cell " key; exit 1 }
+        for (larger = 2 * side; larger <= 1024; larger *= 2) {
+          if (is_cell(x, y, larger)) { print "overlap at " key; exit 1 }
+          if (larger == 2 * side) continue
+          for (i = 0; i < 4; i++) {
+            near_x = i % 2 ? x + side : x - 1; near_y = i > 1 ? y + side : y - 1
+            if (near_x >= 0 && near_y >= 0 && is_cell(near_x, near_y, larger)) {
+              print "steep step at " key; exit 1
+            }
+          }
+        }
+      }
+    }' "$1"
+}
+
+for folder in calm m; do
+  "$PROGRAM" init $folder --base-level 4 --max-level 10 --total 1000
+  printf 'add 300 300 90000\nadd 700 500 5000\n' | "$PROGRAM" apply $folder
+done
+
+"$PROGRAM" adapt calm --threshold 3 > /dev/null
+"$PROGRAM" export calm > expected
+
+for round in 1 2 3 4 5 6 7 8 9 10; do
+  "$PROGRAM" adapt m --threshold 3 --batch 1 > /dev/null &
+  writer=$!
+  sleep 0.02
+  "$PROGRAM" export m > during
+  kill -9 $writer 2> /dev/null || true  # It may have finished.
+  wait $writer 2> /dev/null || test $? = 137
+  "$PROGRAM" export m > after
+  verify during 96000
+  verify after 96000
+done
+
+"$PROGRAM" adapt m --threshold 3 > /dev/null
+"$PROGRAM" export m | cmp - expected
