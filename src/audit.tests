@@ -2,6 +2,7 @@ import bytes
 import system { FakeDisk }
 import ./mesh { Levels, Summary }
 import ./page { Run }
+import ./pager { Head }
 import ./tree { Sizes }
 
 with Fs, Disk, FileInfo, FileControl = FakeDisk.new()
@@ -55,4 +56,16 @@ test "a summary that doesn't match the cells is found" {
     ),
   )
   expect check_forged([0], summary) fails Damaged { what }
+}
+
+test "a gap between two leaves is found" {
+  var pages = pager.create("m", 8)
+  links = [0, 32].map(start => pages.add(:leaf([Run { start, scale: 2, quantity: 0 }]), 0))
+  root = pages.add(:branch(links), 1)
+  pages.commit(Head { root, note: bytes.encode(Summary { levels, cell_count: 2, total: 0 }) })
+
+  var source = mesh.open_to_read("m", Sizes {})
+  expect check(edit source) fails Damaged {
+    what: "there's a gap or an overlap before the cell at (0, 4)",
+  }
 }

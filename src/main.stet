@@ -2,14 +2,14 @@
 import cli
 import io
 import system
-import ./cell { Level, Quantity }
 import ./adapt { Adapter, Batch }
 import ./audit
+import ./cell { Level, Quantity }
 import ./changes
+import ./curve
 import ./export
 import ./mesh { Levels }
 import ./pager
-import ./curve
 import ./rules { Threshold }
 import ./tree { Sizes }
 

@@ -47,7 +47,9 @@ test "init refuses bad levels and an existing mesh, and the rest need a mesh" wi
   with_tool(() => {
     expect run_command("init m --base-level 3 --max-level 2").exit_code == 2
     expect run_command("init m --base-level 3 --max-level 32").exit_code == 2
-    expect run_command("export m") == refusal("there's no mesh in that folder")
+    for command in ["export m", "apply m", "adapt m --threshold 1"] {
+      expect run_command(command) == refusal("there's no mesh in that folder")
+    }
 
     _ = output("init m --base-level 1 --max-level 2")
     expect run_command("init m --base-level 2 --max-level 2")
@@ -171,6 +173,20 @@ test "adapt splits both sides of a sharp edge, and nothing that's at the thresho
     expect output("cell m 3 3") == csv(["3,3,1,3,0"])
     expect output("cell m 4 0") == csv(["4,0,2,2,0"])
     expect run_command("adapt m --threshold 0").exit_code == 2
+  })
+}
+
+test "the largest total survives splits and merges in the widest mesh" with scenarios {
+  with_tool(() => {
+    largest = Int.max_value()
+    _ = output("init m --base-level 1 --max-level 31")
+    _ = output("apply m", input: "set 2147483647 2147483647 {largest}")
+    before = output("export m")
+    _ = output("adapt m --threshold {largest / 100}")
+    expect output("export m") != before and output("check m") == "ok\n"
+
+    _ = output("adapt m --threshold {largest}")
+    expect output("export m") == before
   })
 }
 
