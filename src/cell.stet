@@ -25,6 +25,21 @@ pub fn Cell.touches(self, other: Cell) -> Bool {
     and other.y <= @y + @side
 }
 
+// The size rule rests on `touches`, so this says what it means in terms of the points in each cell.
+pub proof fn touching_is_being_adjacent(a: Cell, b: Cell, in_a: (Int, Int), in_b: (Int, Int)) {
+  claim if a.covers(in_a.0, in_a.1) and b.covers(in_b.0, in_b.1) {
+    a.touches(b) or (in_a.0 - in_b.0).abs() > 1 or (in_a.1 - in_b.1).abs() > 1
+  }
+
+  // This is the point of `a` that's nearest to `b`.
+  spec x = max(a.x, min(b.x, a.x + a.side - 1))
+  spec y = max(a.y, min(b.y, a.y + a.side - 1))
+  claim a.covers(x, y)
+  claim if a.touches(b) {
+    [-1, 0, 1].any(right => [-1, 0, 1].any(down => b.covers(x + right, y + down)))
+  }
+}
+
 // Splits the cell in four, in the order of the curve. The first quarters get any remainder.
 pub fn Cell.quarters(self) -> [Cell; 4] {
   require @side > 1
