@@ -20,3 +20,22 @@
    made.
 6. An export shows one whole commit, whatever is being written meanwhile.
 7. A damaged file is reported, and never read as if it were a mesh.
+
+## Other rules that a user would notice
+- The threshold is at least 1, since at 0 the remainder of a split would itself be sharp.
+- A split's remainder goes to its first quarters on the curve.
+- Sharp cells are split in the order of the curve. So where two equal cells differ by only 1 to 3
+  more than the threshold, splitting the first can leave the second calm, and unsplit.
+- The total may not go over 2^63 - 1, and no cell may go below 0, at any line of an `apply`.
+- `apply` never splits or merges, and a split doesn't remember where in a cell quantity was added.
+  To follow a fine shape, alternate `apply` and `adapt`, as examples/wing.sh does.
+- `apply` holds the writers' turn while it reads its input, so whatever feeds it may read the same
+  mesh, but mustn't write to it.
+- An unfinished ripple is dropped by an `apply`, or by an `adapt` whose threshold no longer calls for
+  it. The mesh is valid all the same.
+- If saving the head fails, the message says that the commit may or may not have been saved. The
+  count of commits in `status` tells which.
+- While any reader is open, old pages aren't reused, so the file grows with each commit. Free pages
+  are reused afterward, but only those at the end of the file are given back, by a later writer.
+- A folder with no mesh.head has no mesh, and `init` overwrites any mesh.pages that's left in it.
+- If an export meets a damaged page, it stops with exit code 3, and what it printed is incomplete.
