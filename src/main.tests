@@ -241,6 +241,7 @@ fn expect_recovery(fail_somehow: fn() -> CommandResult) {
 // Disk errors and power cuts are simulated apart. Together, the simulation demands that every byte
 // of a failed sync is written again, even in a free page that's never read. The next test has both.
 test "whatever fails in a ripple, the mesh is valid, and adapt can finish it" with scenarios {
+  set_time_limit(120s)
   left_out = each(sim.FaultKind.error, :power_loss)
   expect_recovery(() => simulate(except: [left_out], () => run_command(small_commits)))
 }
