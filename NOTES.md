@@ -38,4 +38,8 @@
 - While any reader is open, old pages aren't reused, so the file grows with each commit. Free pages
   are reused afterward, but only those at the end of the file are given back, by a later writer.
 - A folder with no mesh.head has no mesh, and `init` overwrites any mesh.pages that's left in it.
+- A page from another history is damage too, even if it's well formed: one from a copy of the folder
+  that was changed apart, or one that a lost write left in place. It's told by a 32-bit checksum, so
+  about one in four billion would pass. Pages from before there were stamps are still read, and get
+  this protection when they're next written. An earlier build can't read what this one has written.
 - If an export meets a damaged page, it stops with exit code 3, and what it printed is incomplete.

@@ -4,6 +4,7 @@ import server/scenarios {
   CommandResult, check_all_or_nothing, check_concurrent, read_file_bytes, run_command, power_loss,
   set_disk_fault, start_command, write_file,
 }
+import ./page
 
 // With these sizes, a few dozen cells make a tree of several levels, and overflow the cache.
 fn main_with_small_pages() -> u8 { run(Sizes { leaf: 8, branch: 8, cache_pages: 6 }) }
@@ -145,7 +146,7 @@ test "a damaged file is reported, and never read as a mesh" (
     intact = output("export m")
 
     path = if in_head { "m/mesh.head" } else { "m/mesh.pages" }
-    var contents = read_file_bytes(path) else panic("init made this file")
+    var contents = contents_of(path)
     at = Int(position) % contents.size
     if is_cut { contents.truncate(at) } else { contents[at] ^= 0x10 }
     write_file(path, contents)
@@ -155,6 +156,87 @@ test "a damaged file is reported, and never read as a mesh" (
     expect exported.exit_code == 3 and intact.starts_with(exported.stdout)
     checked = run_command("check m")
     expect checked.exit_code == 3 and checked.stderr.starts_with("mesh: the mesh is damaged: ")
+  })
+}
+
+fn contents_of(path: Str) -> List<u8> { read_file_bytes(path) else panic("init made this file") }
+
+fn copy_mesh(from: Str, to: Str) {
+  for name in ["mesh.head", "mesh.pages"] {
+    write_file("{to}/{name}", contents_of("{from}/{name}"))
+  }
+}
+
+fn with_page(pages: [u8], at: Int, replacement: [u8]) -> List<u8> {
+  concat([pages[..at], replacement, pages[at + page.size..]])
+}
+
+// Puts each page of another history in turn in the place of m's own. That has to be reported just
+// when the page is in use, which blanking it shows. Returns how many were.
+fn count_refused_pages(foreign: [u8]) -> Int {
+  own = contents_of("m/mesh.pages")
+  intact = output("export m")
+  var refused = 0
+  for at in 0..min(own.size, foreign.size) by page.size {
+    if foreign[at..at + page.size] == own[at..at + page.size] { continue }
+    write_file("m/mesh.pages", with_page(own, at, List.filled(page.size, u8(0))))
+    is_in_use = run_command("export m").exit_code != 0
+
+    write_file("m/mesh.pages", with_page(own, at, foreign[at..at + page.size]))
+    if is_in_use {
+      message = "mesh: the mesh is damaged: page {at / page.size} is corrupt\n"
+      exported = run_command("export m")
+      expect exported.exit_code == 3 and exported.stderr == message
+      expect intact.starts_with(exported.stdout)
+      expect run_command("check m") == CommandResult { exit_code: 3, stderr: message }
+      refused += 1
+    } else {
+      expect output("export m") == intact
+    }
+  }
+
+  refused
+}
+
+// Whatever the amount, these write the same pages, and leave the same total.
+fn scattered_moves(amount: Int) -> Text {
+  [(0, 0), (12, 0), (0, 12), (12, 12), (4, 4), (8, 8), (0, 0)]
+    .map(((x, y)) => "move {x} {y} {x + 2} {y} {amount}\n")
+    .join("")
+}
+
+test "a page from a copy that was changed apart is reported" with scenarios {
+  with_tool(() => {
+    _ = output("init m --base-level 3 --max-level 4 --total 6400")
+    copy_mesh("m", "copy")
+    _ = output("apply m", input: scattered_moves(1))
+    _ = output("apply copy", input: scattered_moves(2))
+    expect count_refused_pages(contents_of("copy/mesh.pages")) >= 7
+  })
+}
+
+test "a page that a refused apply wrote is reported, if the next write to it is lost"
+    with scenarios {
+  with_tool(() => {
+    _ = output("init m --base-level 3 --max-level 4 --total 6400")
+    expect run_command("apply m", input: scattered_moves(2) + "add 0 0 -999\n").exit_code == 1
+    left_behind = contents_of("m/mesh.pages")
+    _ = output("apply m", input: scattered_moves(1))
+    expect count_refused_pages(left_behind) >= 5
+  })
+}
+
+// An earlier build made these, by `init --base-level 5 --max-level 6 --total 10240`.
+const unstamped_files = embed "golden/unstamped/"
+
+test "a mesh from before there were stamps can be read and changed" with scenarios {
+  with_tool(() => {
+    for (name, contents) in unstamped_files { write_file("m/{name}", contents) }
+    _ = output("init new --base-level 5 --max-level 6 --total 10240")
+    expect output("export m") == output("export new")
+
+    for folder in ["m", "new"] { _ = output("apply {folder}", input: "add 0 0 7") }
+    expect output("export m") == output("export new")
   })
 }
 

@@ -11,7 +11,7 @@ const header_size = 6
 
 // These many entries fit in a page, even if all of their numbers take 8 bytes.
 pub const leaf_capacity = 448
-pub const branch_capacity = 168
+pub const branch_capacity = 144
 
 // A page's offset in the file has to fit in an Int.
 pub type Number = Int where 0 <= it < 1 << 48
@@ -26,8 +26,9 @@ pub fn is_unbroken(runs: [Run]) -> Bool {
 }
 
 // Points to a node. `start` is that of its first run, `commit` is the one that wrote it, and
-// `height` is 0 for a leaf.
-pub data Link { start: Position, page: Number, commit: Size, height: u8 }
+// `height` is 0 for a leaf. `stamp` tells it from other nodes with the same page and commit
+// numbers, and is 0 if it was written before there were stamps.
+pub data Link { start: Position, page: Number, commit: Size, height: u8, stamp: u32 = 0 }
 
 // A node is never empty.
 pub type Node = leaf(List<Run>) | branch(List<Link>)
@@ -42,11 +43,17 @@ pub fn Node.start(self) -> Position {
 // A leaf saves only where its first run starts, so it can't describe a gap or an overlap.
 type Body = leaf(LeafBody) | branch(BranchBody)
 data LeafBody { start: Position, scales: List<Level>, quantities: List<Quantity> }
-data BranchBody { starts: List<Position>, pages: List<Number>, commits: List<Size> }
+
+data BranchBody {
+  starts: List<Position>,
+  pages: List<Number>,
+  commits: List<Size>,
+  stamps: List<u32>? = none,
+}
 
 Body is Bytes { is_saved = true }
 
-pub fn encode(node: Node, number: Number, commit: Size) -> List<u8> {
+pub fn encode(node: Node, link: Link) -> List<u8> {
   require if node is :leaf(runs) { is_unbroken(runs) } else { true }
 
   body = bytes.encode(body_of(node))
@@ -55,14 +62,14 @@ pub fn encode(node: Node, number: Number, commit: Size) -> List<u8> {
   var page = List.filled(size, u8(0))
   page.store_le16(4, u16(body.size))
   page[header_size..header_size + body.size].copy_from(body)
-  page.store_le32(0, checksum(page[4..], number, commit))
+  page.store_le32(0, checksum(page[4..], link))
   page
 }
 
 // Returns none unless these bytes are the very node that the link points to.
 pub fn decode(page: [u8], link: Link) -> Node? {
   if page.size != size { return none }
-  if page.load_le32(0) != checksum(page[4..], link.page, link.commit) { return none }
+  if page.load_le32(0) != checksum(page[4..], link) { return none }
 
   body = try page.slice(header_size, header_size + Int(page.load_le16(4)))
   node: Node = match try bytes.try_decode<Body>(body) {
@@ -74,11 +81,11 @@ pub fn decode(page: [u8], link: Link) -> Node? {
   if node.start() == link.start { node } else { none }
 }
 
-// The page's number and commit are part of its checksum, which so also catches a write that went to
-// the wrong place, or that the disk dropped.
-fn checksum(contents: [u8], number: Number, commit: Size) -> u32 {
-  identity = crc.crc32c(crc.crc32c(0, u64(number).le_bytes()), u64(commit).le_bytes())
-  crc.crc32c(identity, contents)
+// The page's number, commit and stamp are part of its checksum, which so also catches a write that
+// went to the wrong place or that the disk dropped, and a page from another history.
+fn checksum(contents: [u8], link: Link) -> u32 {
+  place = crc.crc32c(link.stamp, u64(link.page).le_bytes())
+  crc.crc32c(crc.crc32c(place, u64(link.commit).le_bytes()), contents)
 }
 
 fn body_of(node: Node) -> Body {
@@ -92,6 +99,7 @@ fn body_of(node: Node) -> Body {
       starts: links.map(link => link.start),
       pages: links.map(link => link.page),
       commits: links.map(link => link.commit),
+      stamps: links.map(link => link.stamp),
     })
   }
 }
@@ -114,7 +122,9 @@ fn runs_of(leaf: LeafBody) -> List<Run>? {
 
 fn links_of(branch: BranchBody, height: u8) -> List<Link>? {
   count = branch.starts.size
-  if count == 0 or branch.pages.size != count or branch.commits.size != count { return none }
+  stamps = branch.stamps else List.filled(count, u32(0))
+  if count == 0 or branch.pages.size != count { return none }
+  if branch.commits.size != count or stamps.size != count { return none }
   if not every i in 1..count { branch.starts[i - 1] < branch.starts[i] } { return none }
 
   List.filled_by(count, i => Link {
@@ -122,5 +132,6 @@ fn links_of(branch: BranchBody, height: u8) -> List<Link>? {
     page: branch.pages[i],
     commit: branch.commits[i],
     height,
+    stamp: stamps[i],
   })
 }

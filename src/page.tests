@@ -1,4 +1,4 @@
-const leaf_link = Link { start: 16, page: 7, commit: 3, height: 0 }
+const leaf_link = Link { start: 16, page: 7, commit: 3, height: 0, stamp: 99 }
 
 fn small_leaf() -> Node {
   :leaf([Run { start: 16, scale: 1, quantity: 5 }, Run { start: 20, scale: 0, quantity: 0 }])
@@ -12,7 +12,7 @@ test "a full leaf of the largest numbers reads back" {
     quantity: Int.max_value(),
   }))
 
-  expect decode(encode(node, 7, 3), Link { ..leaf_link, start }) == node
+  expect decode(encode(node, leaf_link), Link { ..leaf_link, start }) == node
 }
 
 test "a full branch of the largest numbers reads back" {
@@ -22,22 +22,25 @@ test "a full branch of the largest numbers reads back" {
     page: (1 << 48) - 1,
     commit: 1 << 55,
     height: 1,
+    stamp: u32.max_value(),
   }))
 
-  expect decode(encode(node, 7, 3), Link { ..leaf_link, start, height: 2 }) == node
+  expect decode(encode(node, leaf_link), Link { ..leaf_link, start, height: 2 }) == node
 }
 
 test "a page is refused by any link but its own" {
-  page = encode(small_leaf(), 7, 3)
+  page = encode(small_leaf(), leaf_link)
   expect decode(page, leaf_link) == small_leaf()
   expect decode(page, Link { ..leaf_link, page: 8 }) is none
   expect decode(page, Link { ..leaf_link, commit: 4 }) is none
+  expect decode(page, Link { ..leaf_link, stamp: 98 }) is none
+  expect decode(page, Link { ..leaf_link, stamp: 0 }) is none
   expect decode(page, Link { ..leaf_link, start: 0 }) is none
   expect decode(page, Link { ..leaf_link, height: 1 }) is none
 }
 
 test "a change to any byte is noticed" {
-  var page = encode(small_leaf(), 7, 3)
+  var page = encode(small_leaf(), leaf_link)
   for at in 0..size {
     page[at] ^= 1
     expect decode(page, leaf_link) is none
@@ -47,5 +50,5 @@ test "a change to any byte is noticed" {
 
 test "a run that isn't a square is refused" {
   node: Node = :leaf([Run { start: 16, scale: 3, quantity: 0 }])
-  expect decode(encode(node, 7, 3), leaf_link) is none
+  expect decode(encode(node, leaf_link), leaf_link) is none
 }

@@ -35,9 +35,15 @@ pub type Pager {
   cache_pages: Int,
   last_commit: Size = 0,
   cache: Map<Number, Node> = Map(),
-  unwritten: Set<Number> = Set(),
+  unwritten: Map<Number, Link> = Map(),
+  next_stamp: u32 = 0,
   space: Space,
 }
+
+// Page and commit numbers recur: in a copy of the folder, after a writer that didn't commit, and
+// when a commit writes a page twice. So each writer stamps its nodes, counting from a random
+// number.
+fn first_stamp() -> u32 { u32(Random.below(1 << 32)) }
 
 // There's no mesh in the folder until the first commit.
 pub fn create(folder: Path, cache_pages: Int) -> Pager {
@@ -47,7 +53,7 @@ pub fn create(folder: Path, cache_pages: Int) -> Pager {
 
   file = io.open_to_write("{folder}/mesh.pages")
   file.resize(0)
-  Pager { folder, file, turn, cache_pages, space: Space.new(0, Set()) }
+  Pager { folder, file, turn, cache_pages, next_stamp: first_stamp(), space: Space.new(0, Set()) }
 }
 
 pub fn open_to_read(folder: Path, cache_pages: Int) -> (Pager, Head) {
@@ -78,7 +84,8 @@ pub fn open_to_write(folder: Path, cache_pages: Int) -> (Pager, Head) {
   // This also cuts off what an unfinished commit added. If its sync failed, the system may never
   // save those blocks, even if they're written again.
   file.resize(space.page_count * page.size)
-  (Pager { folder, file, turn, cache_pages, last_commit: head.root.commit, space }, head)
+  last_commit = head.root.commit
+  (Pager { folder, file, turn, cache_pages, last_commit, next_stamp: first_stamp(), space }, head)
 }
 
 // Looks at a node, which stays in the tree.
@@ -111,9 +118,17 @@ pub fn Pager.remove(edit self, link: Link) -> Node {
 pub fn Pager.add(edit self, take node: Node, height: u8) -> Link {
   require @turn is not none
 
-  link = Link { start: node.start(), page: @space.allocate(), commit: @last_commit + 1, height }
+  link = Link {
+    start: node.start(),
+    page: @space.allocate(),
+    commit: @last_commit + 1,
+    height,
+    stamp: @next_stamp,
+  }
+
+  @next_stamp +%= 1
   @cache[link.page] = node
-  @unwritten.add(link.page)
+  @unwritten[link.page] = link
   link
 }
 
@@ -145,9 +160,9 @@ pub fn Pager.make_room(edit self) {
 
 // A page that has been given up again is written blank, so that the file never has a hole.
 fn Pager.write_out(edit self) {
-  for number in @unwritten {
+  for number, link in @unwritten {
     contents = match @cache.get(number) {
-      some(node) => page.encode(node, number, @last_commit + 1)
+      some(node) => page.encode(node, link)
       none => List.filled(page.size, u8(0))
     }
 

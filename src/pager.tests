@@ -78,6 +78,21 @@ test "damage to either file is reported" {
   expect holds(1) fails Damaged { what: "the head is corrupt" }
 }
 
+test "a page that one commit writes twice is reported, if the second write is lost" {
+  var pager = create("m", 1)
+  first = pager.add(leaf_of(1), 0)
+  pager.make_room()
+  written_early = copy Fs.files["m/mesh.pages"]
+
+  _ = pager.remove(first)
+  root = pager.add(leaf_of(2), 0)
+  pager.commit(Head { root, note: [] })
+  expect root.page == first.page and holds(2)
+
+  Fs.files["m/mesh.pages"] = written_early
+  expect holds(1) fails Damaged { what: "page 0 is corrupt" }
+}
+
 // A block that was first written before a failed sync is never saved, even if it's written again,
 // until the file has been cut back before it.
 test "a commit doesn't reuse the space that a failed sync added, though a reader was there" {

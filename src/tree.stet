@@ -45,7 +45,12 @@ pub fn Tree.commit(edit self, note: [u8]) {
 }
 
 // The node is added again, since a commit is known by its root.
-fn Tree.make_root(edit self, link: Link) { @root = @pager.add(@pager.remove(link), link.height) }
+fn Tree.make_root(edit self, link: Link) { @store_root(@pager.remove(link), link.height) }
+
+fn Tree.store_root(edit self, take node: Node, height: u8) {
+  links = @store(node, height)
+  @root = if links is [only] { only } else { @pager.add(:branch(links), height + 1) }
+}
 
 type Found = below(Link) | here(Run) | nowhere
 
@@ -102,9 +107,7 @@ fn Tree.splice(edit self, run: Run, replacements: [Run]) {
   height = @root.height
   node = @spliced(@root, run, replacements)
   if node is :branch([only]) { return @make_root(only) }
-
-  links = @store(node, height)
-  @root = if links is [only] { only } else { @pager.add(:branch(links), height + 1) }
+  @store_root(node, height)
 }
 
 // Takes a node out of the tree, and returns it with the change made. It may then be too full or too
