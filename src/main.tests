@@ -226,6 +226,23 @@ test "a page that a refused apply wrote is reported, if the next write to it is 
   })
 }
 
+test "every command reports a head from another history, and none writes" with scenarios {
+  base_level = each(1, 3)  // The root is a leaf, or a branch.
+  command =
+    each("status m", "cell m 0 0", "export m", "check m", "apply m", "adapt m --threshold 1")
+  with_tool(() => {
+    _ = output("init m --base-level {base_level} --max-level 4")
+    _ = output("init other --base-level {base_level} --max-level 4 --total 5")
+    _ = output("apply m", input: "set 0 0 1")
+    write_file("m/mesh.head", contents_of("other/mesh.head"))
+    pages = contents_of("m/mesh.pages")
+
+    result = run_command(command)
+    expect result.exit_code == 3 and result.stdout == ""
+    expect contents_of("m/mesh.pages") == pages
+  })
+}
+
 // An earlier build made these, by `init --base-level 5 --max-level 6 --total 10240`.
 const unstamped_files = embed "golden/unstamped/"
 

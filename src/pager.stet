@@ -62,7 +62,7 @@ pub fn open_to_read(folder: Path, cache_pages: Int) -> (Pager, Head) {
   // The lock comes first, or the head's pages could be reused before it's taken.
   file = io.open("{folder}/mesh.pages")
   file.lock(shared: true)
-  head = read_head(folder).head
+  head = read_head(folder, file).head
   space = Space.new(0, Set())
   (Pager { folder, file, turn: none, cache_pages, last_commit: head.root.commit, space }, head)
 }
@@ -72,7 +72,7 @@ pub fn open_to_write(folder: Path, cache_pages: Int) -> (Pager, Head) {
 
   turn = io.lock("{folder}/")
   file = io.open_to_write("{folder}/mesh.pages", create: false)
-  SavedHead { head, page_count } = read_head(folder)
+  SavedHead { head, page_count } = read_head(folder, file)
   var space = find_space(file, head.root, page_count)
   if has_no_readers(file) { space.note_no_readers() }
   space.trim()
@@ -205,8 +205,12 @@ fn save_head(folder: Path, saved: SavedHead) {
   io.save("{folder}/mesh.head", concat([crc.crc32c(0, body).le_bytes(), body]))
 }
 
-fn read_head(folder: Path) -> SavedHead {
-  decode_head(io.read("{folder}/mesh.head")) else fail Damaged { what: "the head is corrupt" }
+// Reading the root shows that the head belongs with these pages, before anything relies on it.
+fn read_head(folder: Path, pages: io.File) -> SavedHead {
+  saved = decode_head(io.read("{folder}/mesh.head"))
+    else fail Damaged { what: "the head is corrupt" }
+  _ = read_node(pages, saved.head.root)
+  saved
 }
 
 fn decode_head(contents: [u8]) -> SavedHead? {
