@@ -3,22 +3,11 @@ import random
 import system { FakeDisk }
 import ./audit
 import ./changes
+import ./forge { committed_squares, tiny }
 import ./mesh { Levels }
-import ./model as plain { Model, Square, covers_once, is_gentle }
-import ./tree { Sizes }
+import ./model as plain { Model, Square, covers_once, is_gentle, random_point }
 
 with Fs, Disk, FileInfo, FileControl = FakeDisk.new()
-
-const tiny = Sizes { leaf: 8, branch: 8, cache_pages: 12 }
-
-fn committed_squares() -> List<Square> {
-  var source = mesh.open_to_read("m", tiny), squares = List<Square>()
-  source.each_cell(cell => {
-    squares.push(Square { x: cell.x, y: cell.y, side: cell.side, quantity: cell.quantity })
-  })
-
-  squares
-}
 
 fn set(x: Int, y: Int, quantity: Int) {
   var target = mesh.open_to_write("m", tiny)
@@ -92,6 +81,48 @@ test "however often it's stopped, adapt matches the model, and every commit is v
 test "the comparison reaches ripples and merges" {
   model = compare_with_model(1)
   expect model.threshold_splits > 10 and model.size_rule_splits > 3 and model.merges > 10
+}
+
+// Starts from a mesh that's refined down to one point, with a sharp cell there and at a few other
+// levels. Adapts it to a threshold just below those, and then to one that calms everything.
+fn compare_deep_mesh(seed: u64, max_level: Int) -> Model {
+  var rng = random.new(seed)
+  levels = Levels { base: 1, max: max_level }
+  var model = Model.whole(levels.width(), levels.base_side())
+  (x, y) = random_point(edit rng, levels.width())
+  while model.square_at(x, y).side > 2 { model.split(model.square_at(x, y)) }
+  model.size_rule_splits = 0
+
+  model.set(x, y, 1000)
+  for _ in 0..3 {
+    model.squares[rng.below(model.squares.size)].quantity = 990 + rng.below(40)
+  }
+
+  forge.create(levels, model.squares)
+
+  var tallies = List<Tally>()
+  for threshold in [999, 1_000_000] {
+    tallies.push(adapt_fully(threshold))
+    model.adapt(threshold)
+    expect committed_squares() == model.squares
+  }
+
+  expect model.squares.size == 4
+  expect tallies.sum(tally => tally.threshold_splits) == model.threshold_splits
+  expect tallies.sum(tally => tally.size_rule_splits) == model.size_rule_splits
+  expect tallies.sum(tally => tally.merges) == model.merges
+  model
+}
+
+test "adapt matches the model on deep meshes" (seed: u64) {
+  set_time_limit(120s)
+  _ = compare_deep_mesh(seed, 5 + Int(seed % 8))
+}
+
+test "adapt matches the model down to level 31, with long ripples" {
+  set_time_limit(120s)
+  seed: u64 = each(1, 2, 3)
+  expect compare_deep_mesh(seed, 31).size_rule_splits > 10
 }
 
 // Returns the mesh after each step of an adapt that's restarted after every so many.

@@ -1,5 +1,6 @@
 import bytes
 import system { FakeDisk }
+import ./forge
 import ./mesh { Levels, Summary }
 import ./page { Run }
 import ./pager { Head }
@@ -13,12 +14,7 @@ fn check_forged(splits: [Int], summary: Summary) {
   var forged = tree.create("m", Run { start: 0, scale: 3, quantity: 0 }, Sizes {})
   for at in splits {
     run = forged.find(at)
-    length = (run.end() - run.start) / 4
-    forged.replace([run], List.filled_by(4, i => Run {
-      ..run,
-      start: run.start + i * length,
-      scale: run.scale - 1,
-    }))
+    forged.replace([run], forge.quarters(run))
   }
 
   forged.commit(bytes.encode(summary))

@@ -1,4 +1,5 @@
 // A slow, plain mesh, written from README.md's rules. It shares no code with the engine.
+import random
 
 pub data Square { x: Int, y: Int, side: Int, quantity: Int }
 
@@ -11,7 +12,34 @@ pub data Model {
   merges: Int = 0,
 }
 
-fn touch(a: Square, b: Square) -> Bool {
+pub fn Model.whole(width: Int, base_side: Int) -> Model {
+  var model = Model { squares: [Square { x: 0, y: 0, side: width, quantity: 0 }], base_side }
+  while model.squares.find_where(it => it.side > base_side) is some(index) {
+    model.quarter(model.squares[index])
+  }
+
+  model
+}
+
+// Leans toward the area's edges and the borders of large squares, where the curve jumps.
+pub fn random_point(edit rng: random.Rng, width: Int) -> (Int, Int) {
+  (random_coordinate(edit rng, width), random_coordinate(edit rng, width))
+}
+
+fn random_coordinate(edit rng: random.Rng, width: Int) -> Int {
+  if rng.below(2) == 0 { return rng.below(width) }
+  (rng.below(5) * width / 4 - rng.below(2)).clamp(0, width - 1)
+}
+
+fn covers(square: Square, x: Int, y: Int) -> Bool {
+  square.x <= x < square.x + square.side and square.y <= y < square.y + square.side
+}
+
+pub fn Model.square_at(self, x: Int, y: Int) -> Square {
+  @squares.first_where(it => covers(it, x, y)) else panic("the point is inside")
+}
+
+pub fn touch(a: Square, b: Square) -> Bool {
   max(a.x, b.x) <= min(a.x + a.side, b.x + b.side)
     and max(a.y, b.y) <= min(a.y + a.side, b.y + b.side)
 }
@@ -44,9 +72,7 @@ pub fn covers_once(squares: [Square], width: Int) -> Bool {
 
 pub fn Model.set(edit self, x: Int, y: Int, quantity: Int) {
   for edit square in @squares {
-    if square.x <= x < square.x + square.side and square.y <= y < square.y + square.side {
-      square.quantity = quantity
-    }
+    if covers(square, x, y) { square.quantity = quantity }
   }
 }
 
@@ -61,12 +87,17 @@ fn Model.split_first(edit self, threshold: Int) -> Bool {
   true
 }
 
-fn Model.split(edit self, square: Square) {
+pub fn Model.split(edit self, square: Square) {
   while @squares.find_where(it => it.side > square.side and touch(it, square)) is some(larger) {
     @split(@squares[larger])
     @size_rule_splits += 1
   }
 
+  @quarter(square)
+}
+
+// Splits a square with no regard for the size rule.
+pub fn Model.quarter(edit self, square: Square) {
   index = @squares.find(square) else panic("only larger squares were split meanwhile")
   _ = @squares.remove(index)
   side = square.side / 2

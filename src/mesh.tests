@@ -1,0 +1,33 @@
+import random
+import system { FakeDisk }
+import ./forge { tiny }
+import ./model as plain { Model, Square, random_point, touch }
+
+with Fs, Disk, FileInfo, FileControl = FakeDisk.new()
+
+fn square_of(cell: Cell) -> Square {
+  Square { x: cell.x, y: cell.y, side: cell.side, quantity: cell.quantity }
+}
+
+test "at every level, a cell's neighbors are just the cells that touch it" (seed: u64) {
+  set_time_limit(120s)
+  var rng = random.new(seed)
+  levels = Levels { base: 0, max: [5, 17, 31][rng.below(3)] }
+  var model = Model.whole(levels.width(), levels.base_side())
+
+  // These steps needn't be gentle, since finding neighbors doesn't rely on that.
+  for _ in 0..2 {
+    (x, y) = random_point(edit rng, levels.width())
+    while model.square_at(x, y).side > 1 { model.quarter(model.square_at(x, y)) }
+  }
+
+  forge.create(levels, model.squares)
+  var source = open_to_read("m", tiny)
+  for square in model.squares {
+    cell = source.find(square.x + square.side - 1, square.y + rng.below(square.side))
+      else panic("the point is inside")
+    expect square_of(cell) == square
+    expect Set.of(source.neighbors(cell).map(square_of))
+      == Set.of(model.squares.filter(other => other != square and touch(square, other)))
+  }
+}
