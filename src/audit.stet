@@ -4,6 +4,8 @@ import ./mesh { Mesh, start_of }
 import ./pager { Damaged }
 
 pub fn check(edit source: Mesh) {
+  claim never uses Mesh.neighbors
+
   check_cover_and_total(edit source)
   check_size_rule(edit source)
 }
@@ -38,16 +40,32 @@ fn check_cover_and_total(edit source: Mesh) {
   }
 }
 
+// This doesn't use `Mesh.neighbors`, so that a slip there can't hide what it has done.
 fn check_size_rule(edit source: Mesh) {
   var at = 0
   while at < source.summary.levels.curve_length() {
     cell = source.cell_on_curve(at)
-    if source.neighbors(cell).first_where(other => other.side > 2 * cell.side) is some(other) {
-      fail Damaged { what: "{name(cell)} and {name(other)} differ by more than one level" }
+    for (x, y) in beyond_corners(cell) {
+      if source.find(x, y) is some(other) and other.side > 2 * cell.side {
+        fail Damaged { what: "{name(cell)} and {name(other)} differ by more than one level" }
+      }
     }
 
     at += cell.side * cell.side
   }
+}
+
+// A larger cell touches this one just when it covers one of these points.
+fn beyond_corners(cell: Cell) -> [(Int, Int); 4] {
+  claim every other: Cell {
+    if other.side > cell.side {
+      cell.touches(other) == result.any(at => other.covers(at.0, at.1))
+    }
+  }
+
+  (left, right) = (cell.x - 1, cell.x + cell.side)
+  (top, bottom) = (cell.y - 1, cell.y + cell.side)
+  [(left, top), (right, top), (left, bottom), (right, bottom)]
 }
 
 fn name(cell: Cell) -> Text { "the cell at ({cell.x}, {cell.y})" }

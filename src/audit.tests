@@ -1,7 +1,10 @@
 import bytes
+import io
+import random
 import system { FakeDisk }
 import ./forge
 import ./mesh { Levels, Summary }
+import ./model as plain { Model, is_gentle, random_point }
 import ./page { Run }
 import ./pager { Head }
 import ./tree { Sizes }
@@ -36,6 +39,35 @@ test "a jump of two levels is found, even if it's only across a corner" {
   }) fails Damaged {
     what: "the cell at (3, 3) and the cell at (4, 4) differ by more than one level",
   }
+}
+
+fn finds_steep_step(deep: Levels, model: Model) -> Bool {
+  io.remove_tree("m")
+  forge.create(deep, model.squares)
+  var source = mesh.open_to_read("m", forge.tiny)
+  check(edit source) catch Damaged(damage) {
+    expect damage.what.ends_with("differ by more than one level")
+    return true
+  }
+
+  false
+}
+
+test "check finds a steep step just when the model does, at any level" (seed: u64) {
+  set_time_limit(120s)
+  var rng = random.new(seed)
+  deep = Levels { base: 1, max: [4, 9, 31][rng.below(3)] }
+  var model = Model.whole(deep.width(), deep.base_side())
+  (x, y) = random_point(edit rng, deep.width())
+  while model.square_at(x, y).side > 2 { model.split(model.square_at(x, y)) }
+  expect not finds_steep_step(deep, model)
+
+  while is_gentle(model.squares) {
+    square = model.squares[rng.below(model.squares.size)]
+    if square.side > 1 { model.quarter(square) }
+  }
+
+  expect finds_steep_step(deep, model)
 }
 
 test "a summary that doesn't match the cells is found" {
