@@ -17,6 +17,24 @@ pub spec fn Cell.covers(self, x: Int, y: Int) -> Bool {
   @x <= x < @x + @side and @y <= y < @y + @side
 }
 
+// The point is outside the cell, and next to one of its edges or corners.
+pub spec fn Cell.borders(self, x: Int, y: Int) -> Bool {
+  @x - 1 <= x <= @x + @side and @y - 1 <= y <= @y + @side and not @covers(x, y)
+}
+
+pub spec fn is_covered(cells: [Cell], x: Int, y: Int) -> Bool {
+  any cell in cells { cell.covers(x, y) }
+}
+
+pub spec fn is_in_area(width: Int, x: Int, y: Int) -> Bool { 0 <= x < width and 0 <= y < width }
+
+// The cells leave no gap around the square, in an area of this width.
+pub spec fn surround(cells: [Cell], square: Cell, width: Int) -> Bool {
+  every x in 0..width {
+    every y in 0..width { not square.borders(x, y) or is_covered(cells, x, y) }
+  }
+}
+
 // Cells touch if they share an edge or a corner.
 pub fn Cell.touches(self, other: Cell) -> Bool {
   @x <= other.x + other.side

@@ -1,6 +1,6 @@
 // The Z-order (Morton) curve. A position on it interleaves the bits of x and y, so every cell of a
 // mesh is one unbroken stretch of it, and a cell's four quarters follow one another.
-import ./cell { Coordinate, deepest_level }
+import ./cell { Coordinate, Level, deepest_level }
 
 pub const length = 1 << (2 * deepest_level)
 pub type Position = Int where 0 <= it < length
@@ -17,6 +17,28 @@ pub fn point(at: Position) -> (Coordinate, Coordinate) {
 pub proof fn visits_each_point_once(x: Coordinate, y: Coordinate, at: Position) {
   claim point(position(x, y)) == (x, y)
   claim position(point(at).0, point(at).1) == at
+}
+
+// Only a stretch that starts at a multiple of its length fills a square.
+pub fn starts_square(start: Position, scale: Level) -> Bool {
+  (start & ((1 << (2 * scale)) - 1)) == 0
+}
+
+// Such a stretch has all of that square's points, and no others.
+pub proof fn stretch_fills_square(start: Position, scale: Level, at: Position) {
+  require starts_square(start, scale)
+  claim (start <= at < start + (1 << (2 * scale)))
+    == (0 <= point(at).0 - point(start).0 < (1 << scale)
+      and 0 <= point(at).1 - point(start).1 < (1 << scale))
+
+  (x, y) = point(at)
+  (left, top) = point(start)
+  prove (start <= at < start + (1 << (2 * scale)))
+    == ((at >> (2 * scale)) == (start >> (2 * scale))) by bits
+  prove ((at >> (2 * scale)) == (start >> (2 * scale)))
+    == ((x >> scale) == (left >> scale) and (y >> scale) == (top >> scale)) by bits
+  prove ((x >> scale) == (left >> scale)) == (0 <= x - left < (1 << scale)) by bits
+  prove ((y >> scale) == (top >> scale)) == (0 <= y - top < (1 << scale)) by bits
 }
 
 // Moves bit i to bit 2i.

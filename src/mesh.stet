@@ -1,6 +1,6 @@
 // A mesh on disk: the page tree, seen as squares in the plane.
 import bytes { Bytes }
-import ./cell { Cell, Level, Quantity, Side }
+import ./cell { Cell, Coordinate, Level, Quantity, Side, is_covered, is_in_area, surround }
 import ./curve { Position }
 import ./page { Run }
 import ./pager { Damaged }
@@ -71,38 +71,70 @@ pub fn Mesh.commit(edit self, ripple_start: Position? = none) {
   @tree.commit(bytes.encode(@summary))
 }
 
+pub fn Mesh.width(self) -> Side { @summary.levels.width() }
+
 pub fn Mesh.commit_number(self) -> Size { @tree.commit_number() }
 
-pub fn Mesh.cell_on_curve(edit self, at: Position) -> Cell { cell_of(@tree.find(at)) }
+pub fn Mesh.cell_on_curve(edit self, at: Position) -> Cell {
+  claim if succeeds { result.covers(curve.point(at).0, curve.point(at).1) }
+
+  run = @tree.find(at)
+  proof curve.stretch_fills_square(run.start, run.scale, at)
+  cell_of(run)
+}
 
 // Returns the cell that covers a point, or none if that's outside the area.
 pub fn Mesh.find(edit self, x: Int, y: Int) -> Cell? {
-  width = @summary.levels.width()
-  if 0 <= x < width and 0 <= y < width { @cell_on_curve(curve.position(x, y)) } else { none }
+  claim if succeeds { (result is not none) == is_in_area(@width(), x, y) }
+  claim if succeeds and result is some(cell) { cell.covers(x, y) }
+
+  if not (0 <= x < @width() and 0 <= y < @width()) { return none }
+  proof curve.visits_each_point_once(x, y, 0)
+  @cell_on_curve(curve.position(x, y))
 }
 
 // Returns every cell that touches this square from outside. A larger one may be listed twice.
 pub fn Mesh.neighbors(edit self, square: Cell) -> List<Cell> {
-  var found = List<Cell>()
+  claim if succeeds { surround(result, square, @width()) }
 
   // The rows above and below include the corners.
-  for y in [square.y - 1, square.y + square.side] {
-    var x = max(square.x - 1, 0)
-    while x <= square.x + square.side and @find(x, y) is some(cell) {
-      found.push(cell)
-      x = cell.x + cell.side
-    }
-  }
-
-  for x in [square.x - 1, square.x + square.side] {
-    var y: Int = square.y
-    while y < square.y + square.side and @find(x, y) is some(cell) {
-      found.push(cell)
-      y = cell.y + cell.side
-    }
-  }
-
+  var found = List<Cell>()
+  @add_row(edit found, max(square.x - 1, 0), square.x + square.side + 1, square.y - 1)
+  @add_row(edit found, max(square.x - 1, 0), square.x + square.side + 1, square.y + square.side)
+  @add_column(edit found, square.x - 1, square.y, square.y + square.side)
+  @add_column(edit found, square.x + square.side, square.y, square.y + square.side)
   found
+}
+
+// Adds the cells that cover the points from `left` up to `right`, as far as the area goes.
+fn Mesh.add_row(edit self, edit found: List<Cell>, left: Coordinate, right: Int, y: Int) {
+  claim every cell in old found { found.has(cell) }
+  claim if succeeds {
+    every x in left..right { not is_in_area(@width(), x, y) or is_covered(found, x, y) }
+  }
+
+  var x: Int = left
+  while x < right and @find(x, y) is some(cell) {
+    invariant x >= left, every done in left..x { is_covered(found, done, y) }
+
+    found.push(cell)
+    x = cell.x + cell.side
+  }
+}
+
+fn Mesh.add_column(edit self, edit found: List<Cell>, x: Int, top: Coordinate, bottom: Int) {
+  claim every cell in old found { found.has(cell) }
+  claim if succeeds {
+    every y in top..bottom { not is_in_area(@width(), x, y) or is_covered(found, x, y) }
+  }
+
+  var y: Int = top
+  while y < bottom and @find(x, y) is some(cell) {
+    invariant y >= top, every done in top..y { is_covered(found, x, done) }
+
+    found.push(cell)
+    y = cell.y + cell.side
+  }
 }
 
 // Visits every cell, in the order of the curve.

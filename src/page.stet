@@ -4,7 +4,7 @@
 import bytes { Bytes }
 import crc
 import ./cell { Level, Quantity }
-import ./curve { Position }
+import ./curve { Position, starts_square }
 
 pub const size = 4096
 const header_size = 6
@@ -17,7 +17,7 @@ pub const branch_capacity = 144
 pub type Number = Int where 0 <= it < 1 << 48
 
 // A cell as the tree sees it: a stretch of the curve that fills a square of side 2^scale.
-pub data Run { start: Position, scale: Level, quantity: Quantity }
+pub data Run { start: Position, scale: Level, quantity: Quantity } where starts_square(start, scale)
 
 pub fn Run.end(self) -> Int { @start + (1 << (2 * @scale)) }
 
@@ -56,7 +56,10 @@ Body is Bytes { is_saved = true }
 pub fn encode(node: Node, link: Link) -> List<u8> {
   require if node is :leaf(runs) { is_unbroken(runs) } else { true }
 
-  body = bytes.encode(body_of(node))
+  page_of(bytes.encode(body_of(node)), link)
+}
+
+fn page_of(body: [u8], link: Link) -> List<u8> {
   if header_size + body.size > size { panic("a node has more entries than a page holds") }
 
   var page = List.filled(size, u8(0))
@@ -109,10 +112,10 @@ fn runs_of(leaf: LeafBody) -> List<Run>? {
 
   var runs = List<Run>(), next: Int = leaf.start
   for i, scale in leaf.scales {
-    run = Run { start: try Position.of(next), scale, quantity: leaf.quantities[i] }
+    start = try Position.of(next)
+    if not starts_square(start, scale) { return none }
 
-    // Only a run that starts at a multiple of its length is a square.
-    if run.start.trailing_zeros() < 2 * scale { return none }
+    run = Run { start, scale, quantity: leaf.quantities[i] }
     runs.push(run)
     next = run.end()
   }

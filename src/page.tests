@@ -49,6 +49,7 @@ test "a change to any byte is noticed" {
 }
 
 test "a run that isn't a square is refused" {
-  node: Node = :leaf([Run { start: 16, scale: 3, quantity: 0 }])
-  expect decode(encode(node, leaf_link), leaf_link) is none
+  (scale, is_square) = each((2, true), (3, false))
+  body: Body = :leaf(LeafBody { start: 16, scales: [scale], quantities: [0] })
+  expect (decode(page_of(bytes.encode(body), leaf_link), leaf_link) is not none) == is_square
 }
