@@ -7,6 +7,7 @@
 import sorted { SortedSet }
 import ./cell { Cell, join }
 import ./curve { Position }
+import ./guarantees { are_among }
 import ./mesh { Mesh, start_of }
 import ./rules { Merge, Ripple, Threshold }
 
@@ -87,6 +88,8 @@ fn Adapter.merge_one(edit self, edit target: Mesh) -> Bool {
 
     var parts = [first; 4]
     for i in 1..4 {
+      invariant are_among(parts, target.known)
+
       parts[i] = target.cell_on_curve(start + i * first.side * first.side)
     }
 
@@ -113,6 +116,9 @@ fn parent_start(cell: Cell) -> Position {
 type Sweep { reached: Int = 0, behind: SortedSet<Position> = SortedSet.new() }
 
 fn Sweep.next(edit self, edit target: Mesh) -> Cell? {
+  claim target.is_only_read_since(old target)
+  claim if succeeds and result is some(cell) { target.known.has(cell) }
+
   if @behind.pop_first() is some(at) { return target.cell_on_curve(at) }
   if @reached == target.summary.levels.curve_length() { return none }
 

@@ -61,6 +61,7 @@ fn cell_at(edit target: Mesh, point: Point) -> Cell {
 }
 
 fn add_to(edit target: Mesh, cell: Cell, amount: Int) {
+  proved require target.known.has(cell)
   claim if succeeds { target.summary.total == old target.summary.total + amount }
 
   if amount < -cell.quantity { fail Problem.not_enough }

@@ -30,6 +30,7 @@ pub proof fn stretch_fills_square(start: Position, scale: Level, at: Position) {
   claim (start <= at < start + (1 << (2 * scale)))
     == (0 <= point(at).0 - point(start).0 < (1 << scale)
       and 0 <= point(at).1 - point(start).1 < (1 << scale))
+  claim max(point(start).0, point(start).1) + (1 << scale) <= 1 << deepest_level by bits
 
   (x, y) = point(at)
   (left, top) = point(start)

@@ -49,6 +49,14 @@ table Failure | exit_code: u8 {
 
 data BadLine { number: Int, problem: changes.Problem }
 
+// Once a mesh has been made, its cells change only by the steps that are proved to keep it valid.
+claim never uses tree.Tree.replace except [
+  mesh.create,
+  mesh.Mesh.set_quantity,
+  mesh.Mesh.split,
+  mesh.Mesh.merge,
+]
+
 fn main() -> u8 { run(Sizes {}) }
 
 fn run(sizes: Sizes) -> u8 {
