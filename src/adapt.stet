@@ -21,15 +21,26 @@ pub data Tally {
 }
 
 pub type Adapter {
-  threshold: Threshold,
+  pub readonly threshold: Threshold,
   ripple: Ripple?,
   to_split: Sweep = Sweep {},
   to_merge: Sweep = Sweep {},
   pub readonly tally: Tally = Tally {},
 }
 
+// Any ripple that's under way is one that this mesh needs, at this adapter's threshold.
+pub spec fn Adapter.fits(self, target: Mesh) -> Bool {
+  if @ripple is some(ripple) { is_needed(ripple, target, @threshold) } else { true }
+}
+
+spec fn is_needed(ripple: Ripple, target: Mesh, threshold: Threshold) -> Bool {
+  ripple.threshold == threshold and ripple.is_required_by(target.known)
+}
+
 // Takes up any ripple that an earlier run left, if this threshold still calls for it.
 pub fn Adapter.new(edit target: Mesh, threshold: Threshold) -> Adapter {
+  claim if succeeds { result.threshold == threshold and result.fits(target) }
+
   at = target.summary.ripple_start else return Adapter { threshold, ripple: none }
   cell = target.cell_on_curve(at)
   Adapter { threshold, ripple: Ripple.start(cell, target.neighbors(cell), threshold) }
@@ -37,8 +48,19 @@ pub fn Adapter.new(edit target: Mesh, threshold: Threshold) -> Adapter {
 
 // Takes up to `batch` steps, and commits them. Returns false if there's no more to do.
 pub fn Adapter.commit_batch(edit self, edit target: Mesh, batch: Batch) -> Bool {
+  proved require @fits(target)
+  claim if succeeds { @fits(target) }
+  claim @threshold == old @threshold
+  claim target.summary.total == old target.summary.total
+  claim before Mesh.split(_, split) { split.reason.threshold == old @threshold }
+  claim before Mesh.merge(_, merge) { merge.threshold == old @threshold }
+
   var steps = 0
-  while steps < batch and (@split_one(edit target) or @merge_one(edit target)) { steps += 1 }
+  while steps < batch and (@split_one(edit target) or @merge_one(edit target)) {
+    invariant @fits(target), @threshold == old @threshold
+
+    steps += 1
+  }
 
   target.commit(ripple_start: @ripple.map(ripple => start_of(ripple.waiting[0])))
   if steps > 0 { @tally.commits += 1 }
@@ -47,10 +69,19 @@ pub fn Adapter.commit_batch(edit self, edit target: Mesh, batch: Batch) -> Bool 
 
 // Returns false if no cell needs to be split.
 fn Adapter.split_one(edit self, edit target: Mesh) -> Bool {
+  proved require @fits(target)
+  claim if succeeds { @fits(target) and (result or @ripple is none) }
+  claim @threshold == old @threshold
+  claim target.summary.total == old target.summary.total
+  claim before Mesh.split(_, split) { split.reason.threshold == old @threshold }
+
   var ripple = @ripple.take() else @next_ripple(edit target) else return false
   loop {
+    invariant is_needed(ripple, target, @threshold)
+
     around = target.neighbors(ripple.waiting[ripple.waiting.size - 1])
     split = ripple.advance(around) else continue
+    spec known_before = target.known
     target.split(split)
 
     // Only the new cells, and those that were smaller than the old one, can have become sharp.
@@ -63,6 +94,7 @@ fn Adapter.split_one(edit self, edit target: Mesh) -> Bool {
       @tally.threshold_splits += 1
     } else {
       @tally.size_rule_splits += 1
+      proof rules.ripple_outlasts_split(split, ripple, known_before, target.known)
       @ripple = ripple
     }
 
@@ -71,6 +103,9 @@ fn Adapter.split_one(edit self, edit target: Mesh) -> Bool {
 }
 
 fn Adapter.next_ripple(edit self, edit target: Mesh) -> Ripple? {
+  claim target.is_only_read_since(old target)
+  claim if succeeds and result is some(ripple) { is_needed(ripple, target, @threshold) }
+
   while @to_split.next(edit target) is some(cell) {
     if cell.side == 1 { continue }  // It can't be split, so its neighbors needn't be looked up.
     if Ripple.start(cell, target.neighbors(cell), @threshold) is some(ripple) { return ripple }

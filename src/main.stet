@@ -115,9 +115,16 @@ fn apply(folder: Path, input: Path?, sizes: Sizes) {
 }
 
 fn adapt_fully(folder: Path, options: Adapt, sizes: Sizes) {
+  // Every step is decided by the threshold that was asked for, and no quantity is set.
+  claim before mesh.Mesh.split(_, split) { split.reason.threshold == options.threshold }
+  claim before mesh.Mesh.merge(_, merge) { merge.threshold == options.threshold }
+  claim never uses mesh.Mesh.set_quantity
+
   var target = mesh.open_to_write(folder, sizes)
   var adapter = Adapter.new(edit target, options.threshold)
-  while adapter.commit_batch(edit target, options.batch) {}
+  while adapter.commit_batch(edit target, options.batch) {
+    invariant adapter.fits(target), adapter.threshold == options.threshold
+  }
 
   Console.print("splits for the threshold {adapter.tally.threshold_splits}")
   Console.print("splits for the size rule {adapter.tally.size_rule_splits}")

@@ -196,11 +196,18 @@ pub fn Mesh.set_quantity(edit self, cell: Cell, quantity: Quantity) {
   @summary.total += quantity - cell.quantity
 }
 
-// Keeps a valid mesh valid, with the same total.
+// Keeps a valid mesh valid, with the same total. The split has to be required by the mesh as it is
+// now.
 pub fn Mesh.split(edit self, split: Split) {
+  proved require split.reason.is_required_by(@known)
   proved require @knows_all_around(split.whole, split.around)
   claim @summary.total == old @summary.total, @summary.levels == old @summary.levels
   claim if succeeds { has_replaced([split.whole], split.parts) }
+  claim if succeeds {
+    are_among(split.parts, @known)
+      and every cell in old @known { cell == split.whole or @known.has(cell) }
+  }
+
   claim every others: List<Cell> {
     if succeeds and (old self).may_hold(others + [split.whole]) {
       @may_hold(others + split.parts[..])

@@ -1,7 +1,9 @@
 // Decides which cells are split and merged. The mesh changes shape only by a Split or a Merge, and
 // only this module can make those.
 // Wherever a function takes `around`, that has to list every cell that touches the one in question.
+// Mesh.split and Mesh.merge have their callers prove that.
 import ./cell { Cell, are_quarters, join }
+import ./guarantees { are_among }
 
 // Below 1, the remainder of a split would count as a sharp difference.
 pub type Threshold = Int where it >= 1
@@ -53,8 +55,31 @@ pub proof fn splits_are_steady(whole: Cell, other: Cell, threshold: Threshold) {
   }
 }
 
+// Sharpness is defined only between cells that are within one level, as all that touch are.
 pub fn is_sharp(cell: Cell, around: [Cell], threshold: Threshold) -> Bool {
-  around.any(other => cell.touches(other) and differs_sharply(cell, other, threshold))
+  claim result == is_sharp_among(cell, around, threshold)
+
+  around.any(other => {
+    is_comparable =
+      other.side == cell.side or other.side == 2 * cell.side or 2 * other.side == cell.side
+    cell.touches(other) and is_comparable and differs_sharply(cell, other, threshold)
+  })
+}
+
+spec fn is_sharp_among(cell: Cell, cells: [Cell], threshold: Int) -> Bool {
+  any other in cells { is_sharp_beside(cell, other, threshold) }
+}
+
+// This is README.md's table.
+spec fn is_sharp_beside(cell: Cell, other: Cell, threshold: Int) -> Bool {
+  cell.touches(other)
+    and if other.side == cell.side {
+      (cell.quantity - other.quantity).abs() > threshold
+    } else if other.side == 2 * cell.side {
+      (4 * cell.quantity - other.quantity).abs() / 4 > threshold
+    } else {
+      2 * other.side == cell.side and (cell.quantity - 4 * other.quantity).abs() - 3 > threshold
+    }
 }
 
 // The cells that are waiting to be split. The threshold requires the first. Each of the others is a
@@ -65,14 +90,24 @@ pub type Ripple {
   around_first: ProofOnly<List<Cell>>,
 }
   claim every cell in @waiting { cell.side > 1 }
-  claim @waiting.is_empty() or is_sharp(@waiting[0], @around_first, @threshold)
+  claim @waiting.is_empty() or is_sharp_among(@waiting[0], @around_first, @threshold)
   claim every i in 1..@waiting.size {
     @waiting[i].touches(@waiting[i - 1]) and @waiting[i].side > @waiting[i - 1].side
   }
+  claim every j in 0..@waiting.size {
+    every i in 0..j { @waiting[i].side < @waiting[j].side }
+  }
+
+// The threshold and the size rule require these splits in any mesh that has these cells.
+pub spec fn Ripple.is_required_by(self, cells: [Cell]) -> Bool {
+  not @waiting.is_empty()
+    and are_among(@waiting, cells)
+    and is_sharp_among(@waiting[0], cells, @threshold)
+}
 
 // Returns none unless the cell is sharp, and isn't of the finest level.
 pub fn Ripple.start(cell: Cell, around: [Cell], threshold: Threshold) -> Ripple? {
-  claim (result is not none) == (cell.side > 1 and is_sharp(cell, around, threshold))
+  claim (result is not none) == (cell.side > 1 and is_sharp_among(cell, around, threshold))
   claim if result is some(ripple) {
     ripple.waiting == [cell] and ripple.threshold == threshold and ripple.around_first == around
   }
@@ -85,9 +120,10 @@ pub type Split {
   pub readonly whole: Cell,
   pub readonly parts: [Cell; 4],
   pub readonly around: ProofOnly<List<Cell>>,
-  reason: ProofOnly<Ripple>,
+  pub readonly reason: ProofOnly<Ripple>,
 }
   claim are_quarters(@parts, @whole)
+  claim @whole.side > 1 and @parts == @whole.quarters()
   // The parts won't be two levels finer than a neighbor.
   claim every other in @around { not @whole.touches(other) or other.side <= @whole.side }
   // The threshold or the size rule requires it.
@@ -99,7 +135,9 @@ pub fn Ripple.advance(edit self, around: [Cell]) -> Split? {
   require not @waiting.is_empty()
   claim @threshold == old @threshold
   claim match result {
-    some(split) => old @waiting == @waiting + [split.whole] and split.around == around
+    some(split) => old @waiting == @waiting + [split.whole]
+      and split.around == around
+      and identical(split.reason, old self)
     none => @waiting.size == old @waiting.size + 1
       and (old @waiting).is_prefix_of(@waiting)
       and around.has(@waiting[@waiting.size - 1])
@@ -122,19 +160,44 @@ pub fn Ripple.advance(edit self, around: [Cell]) -> Split? {
   split
 }
 
+// A split on a ripple's way leaves the rest of it just as necessary.
+pub proof fn ripple_outlasts_split(split: Split, rest: Ripple, before: [Cell], after: [Cell]) {
+  require split.reason.is_required_by(before), rest.threshold == split.reason.threshold
+  require not rest.waiting.is_empty(), split.reason.waiting == rest.waiting + [split.whole]
+  require split.parts == split.whole.quarters(), are_among(split.parts, after)
+  require every cell in before { cell == split.whole or after.has(cell) }
+  claim rest.is_required_by(after)
+
+  first = rest.waiting[0]
+  prove every i, cell in rest.waiting {
+    split.reason.waiting[i] == cell and cell.side < split.whole.side
+  }
+
+  prove are_among(rest.waiting, after)
+  splits_are_steady(split.whole, first, rest.threshold)
+  prove if is_sharp_beside(first, split.whole, rest.threshold) {
+    any part in split.parts { is_sharp_beside(first, part, rest.threshold) }
+  }
+}
+
 pub type Merge {
   pub readonly whole: Cell,
   pub readonly parts: [Cell; 4],
   pub readonly around: ProofOnly<List<Cell>>,
+  pub readonly threshold: Threshold,
 }
   claim are_quarters(@parts, @whole)
   // The whole won't be two levels coarser than a neighbor.
   claim every other in @around { not @whole.touches(other) or 2 * other.side >= @whole.side }
+  claim not must_stay_split(@whole, @parts, @around, @threshold)
 
 // Merges four quarters unless the size rule or the threshold needs them apart. `around` is for the
 // square that they make up.
 pub fn Merge.of(parts: [Cell; 4], around: [Cell], threshold: Threshold) -> Merge? {
-  claim if result is some(merge) { merge.parts == parts and merge.around == around }
+  claim if result is some(merge) {
+    merge.parts == parts and merge.around == around and merge.threshold == threshold
+  }
+
   claim every whole: Cell {
     if are_quarters(parts, whole) {
       (result is none) == must_stay_split(whole, parts, around, threshold)
@@ -148,7 +211,7 @@ pub fn Merge.of(parts: [Cell; 4], around: [Cell], threshold: Threshold) -> Merge
     if is_sharp(part, parts, threshold) or is_sharp(part, around, threshold) { return none }
   }
 
-  Merge { whole, parts, around: proof_only(around) }
+  Merge { whole, parts, around: proof_only(around), threshold }
 }
 
 spec fn must_stay_split(
@@ -158,9 +221,9 @@ spec fn must_stay_split(
   threshold: Threshold,
 ) -> Bool {
   (any other in around { whole.touches(other) and 2 * other.side < whole.side })
-    or is_sharp(whole, around, threshold)
+    or is_sharp_among(whole, around, threshold)
     or any part in parts {
-      is_sharp(part, parts, threshold) or is_sharp(part, around, threshold)
+      is_sharp_among(part, parts, threshold) or is_sharp_among(part, around, threshold)
     }
 }
 
