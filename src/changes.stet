@@ -1,5 +1,5 @@
 // The changes that a user makes to quantities, one to a line. Each names a cell by any point in it.
-import ./cell { Cell, Quantity }
+import ./cell { Cell, Quantity, is_in_area }
 import ./mesh { Mesh }
 
 data Point { x: Int, y: Int }
@@ -39,8 +39,35 @@ fn not_negative(number: Int) -> Quantity { Quantity.of(number) else fail Problem
 
 // A failure may leave half of a move made, so nothing may be committed after one.
 fn apply(edit target: Mesh, change: Change) {
-  claim if succeeds and change is :move(_, _, _) {
-    target.summary.total == old target.summary.total
+  // It sets the cell at each point to the right amount, once, and sets no other.
+  claim before Mesh.set_quantity(_, cell, quantity) {
+    match change {
+      :set(point, wanted) => is_at(cell, point) and quantity == wanted
+      :add(point, amount) => is_at(cell, point) and quantity == cell.quantity + amount
+      :move(from, to, amount) => if Mesh.set_quantity called {
+        is_at(cell, to) and quantity == cell.quantity + amount
+      } else {
+        is_at(cell, from) and quantity == cell.quantity - amount
+      }
+    }
+  }
+
+  claim if succeeds {
+    Mesh.set_quantity.calls.size == if change is :move(_, _, _) { 2 } else { 1 }
+  }
+
+  claim never uses Mesh.split
+  claim never uses Mesh.merge
+
+  // The total changes by just that much.
+  claim if succeeds {
+    match change {
+      :set(_, wanted) => any Mesh.set_quantity(_, cell, _) returned _ {
+        target.summary.total == old target.summary.total + wanted - cell.quantity
+      }
+      :add(_, amount) => target.summary.total == old target.summary.total + amount
+      :move(_, _, _) => target.summary.total == old target.summary.total
+    }
   }
 
   match change {
@@ -56,13 +83,21 @@ fn apply(edit target: Mesh, change: Change) {
   }
 }
 
+spec fn is_at(cell: Cell, point: Point) -> Bool { cell.covers(point.x, point.y) }
+
 fn cell_at(edit target: Mesh, point: Point) -> Cell {
+  claim if fails Problem(_) { not is_in_area(target.width(), point.x, point.y) }
+
   target.find(point.x, point.y) else fail Problem.outside
 }
 
 fn add_to(edit target: Mesh, cell: Cell, amount: Int) {
   proved require target.known.has(cell)
   claim if succeeds { target.summary.total == old target.summary.total + amount }
+
+  // Nothing is refused that fits.
+  claim (fails Problem(_))
+    == (cell.quantity + amount < 0 or old target.summary.total + amount > Int.max_value())
 
   if amount < -cell.quantity { fail Problem.not_enough }
   if amount > Int.max_value() - target.summary.total { fail Problem.too_much }
