@@ -57,9 +57,12 @@ pub fn create(folder: Path, cache_pages: Int) -> Pager {
 }
 
 pub fn open_to_read(folder: Path, cache_pages: Int) -> (Pager, Head) {
+  // The lock comes first, or the head's pages could be reused before it's taken.
+  claim before read_head(_, _) { io.File.lock returned _ }
+  claim never uses io.File.unlock
+
   if not io.exists("{folder}/mesh.head") { fail Refusal.no_mesh }
 
-  // The lock comes first, or the head's pages could be reused before it's taken.
   file = io.open("{folder}/mesh.pages")
   file.lock(shared: true)
   head = read_head(folder, file).head
@@ -68,6 +71,12 @@ pub fn open_to_read(folder: Path, cache_pages: Int) -> (Pager, Head) {
 }
 
 pub fn open_to_write(folder: Path, cache_pages: Int) -> (Pager, Head) {
+  // A writer has its turn before it reads the head, and makes that durable before it changes a
+  // page.
+  claim before read_head(_, _) { io.lock returned _ }
+  claim before io.File.resize(_, _) { io.save returned _ }
+  claim if succeeds { io.save returned _ }
+
   if not io.exists("{folder}/mesh.head") { fail Refusal.no_mesh }
 
   turn = io.lock("{folder}/")
