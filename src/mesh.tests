@@ -1,3 +1,4 @@
+import io
 import random
 import system { FakeDisk }
 import ./forge { tiny }
@@ -29,5 +30,17 @@ test "at every level, a cell's neighbors are just the cells that touch it" (seed
     expect square_of(cell) == square
     expect Set.of(source.neighbors(cell).map(square_of))
       == Set.of(model.squares.filter(other => other != square and touch(square, other)))
+  }
+}
+
+test "a new mesh is the model's even grid, whatever its max level" (total: Quantity) {
+  for max_level in 0..=31 {
+    levels = Levels { base: min(max_level, Int(total % 4)), max: max_level }
+    model = Model.whole(levels.width(), levels.base_side(), total)
+    io.remove_tree("m")
+    create("m", levels, total, tiny)
+    expect forge.committed_squares() == model.squares
+    expect open_to_read("m", tiny).summary
+      == Summary { levels, cell_count: model.squares.size, total }
   }
 }

@@ -12,8 +12,8 @@ pub data Model {
   merges: Int = 0,
 }
 
-pub fn Model.whole(width: Int, base_side: Int) -> Model {
-  var model = Model { squares: [Square { x: 0, y: 0, side: width, quantity: 0 }], base_side }
+pub fn Model.whole(width: Int, base_side: Int, quantity: Int = 0) -> Model {
+  var model = Model { squares: [Square { x: 0, y: 0, side: width, quantity }], base_side }
   while model.squares.find_where(it => it.side > base_side) is some(index) {
     model.quarter(model.squares[index])
   }
@@ -102,7 +102,7 @@ pub fn Model.quarter(edit self, square: Square) {
   _ = @squares.remove(index)
   side = square.side / 2
   for i, (right, down) in [(0, 0), (1, 0), (0, 1), (1, 1)] {
-    quantity = (square.quantity + 3 - i) / 4
+    quantity = Int((i128(square.quantity) + 3 - i) / 4)
     @squares.insert(index + i, Square {
       x: square.x + right * side,
       y: square.y + down * side,

@@ -53,3 +53,29 @@ test "a run that isn't a square is refused" {
   body: Body = :leaf(LeafBody { start: 16, scales: [scale], quantities: [0] })
   expect (decode(page_of(bytes.encode(body), leaf_link), leaf_link) is not none) == is_square
 }
+
+fn branch_body(
+  starts: List<Position>,
+  pages: List<Number>,
+  commits: List<Size>,
+  stamps: List<u32>?,
+) -> Body {
+  :branch(BranchBody { starts, pages, commits, stamps })
+}
+
+test "a body that makes no sense is refused, even under a good checksum" {
+  (body, height, is_sound) = each(
+    (Body.leaf(LeafBody { start: 16, scales: [0], quantities: [1] }), 0, true),
+    (Body.leaf(LeafBody { start: 16, scales: [], quantities: [] }), 0, false),
+    (Body.leaf(LeafBody { start: 16, scales: [0, 0], quantities: [1] }), 0, false),
+    (branch_body([16, 20], [1, 2], [1, 1], [5, 6]), 1, true),
+    (branch_body([16, 20], [1, 2], [1, 1], none), 1, true),
+    (branch_body([], [], [], none), 1, false),
+    (branch_body([16, 16], [1, 2], [1, 1], none), 1, false),
+    (branch_body([16, 20], [1], [1, 1], none), 1, false),
+    (branch_body([16, 20], [1, 2], [1], none), 1, false),
+    (branch_body([16, 20], [1, 2], [1, 1], [5]), 1, false),
+  )
+  link = Link { ..leaf_link, height: u8(height) }
+  expect (decode(page_of(bytes.encode(body), link), link) is not none) == is_sound
+}

@@ -78,6 +78,15 @@ test "damage to either file is reported" {
   expect holds(1) fails Damaged { what: "the head is corrupt" }
 }
 
+test "a writer refuses a head that leaves out a page in use, and doesn't cut it off" {
+  create_with(0)
+  commit_each([1])
+  saved = read_head("m", io.open("m/mesh.pages"))
+  save_head("m", SavedHead { ..saved, page_count: 1 })
+  expect commit_each([]) fails Damaged { what: "page 1 is missing" }
+  expect holds(1)
+}
+
 test "a page that one commit writes twice is reported, if the second write is lost" {
   var pager = create("m", 1)
   first = pager.add(leaf_of(1), 0)
