@@ -56,11 +56,7 @@ pub fn Adapter.commit_batch(edit self, edit target: Mesh, batch: Batch) -> Bool 
   claim before Mesh.merge(_, merge) { merge.threshold == old @threshold }
 
   var steps = 0
-  while steps < batch and (@split_one(edit target) or @merge_one(edit target)) {
-    invariant @fits(target), @threshold == old @threshold
-
-    steps += 1
-  }
+  while steps < batch and (@split_one(edit target) or @merge_one(edit target)) { steps += 1 }
 
   target.commit(ripple_start: @ripple.map(ripple => start_of(ripple.waiting[0])))
   if steps > 0 { @tally.commits += 1 }

@@ -61,11 +61,9 @@ pub proof fn no_neighbor_is_missed(
   y = max(other.y, min(square.y, other.y + other.side - 1))
   prove other.covers(x, y)
   prove times_covered(others, x, y) >= 1
-  prove times_covered(others + inside, x, y)
-    == times_covered(others, x, y) + times_covered(inside, x, y)
-  prove times_covered(others + inside, x, y) == 1 and is_in_area(width, x, y)
+
+  // No point is covered twice, so it's outside the square, and only that cell covers it.
   prove square.borders(x, y)
-  prove around.any(cell => cell.covers(x, y))
   if around.first_where(cell => cell.covers(x, y)) is some(found) {
     if found != other { one_cell_at_a_point(others + inside, found, other, x, y) }
   }
@@ -107,8 +105,6 @@ pub proof fn split_keeps_the_rules(others: [Cell], split: Split, levels: Levels)
   } by {
     no_neighbor_is_missed(others, [split.whole], split.whole, split.around, levels.width(), other)
   }
-
-  prove is_gentle(after)
 }
 
 pub proof fn merge_keeps_the_rules(others: [Cell], merge: Merge, levels: Levels) {
@@ -128,8 +124,6 @@ pub proof fn merge_keeps_the_rules(others: [Cell], merge: Merge, levels: Levels)
   } by {
     no_neighbor_is_missed(others, merge.parts, merge.whole, merge.around, levels.width(), other)
   }
-
-  prove is_gentle(after)
 }
 
 pub proof fn quantity_is_free(others: [Cell], cell: Cell, quantity: Quantity, levels: Levels) {

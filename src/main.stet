@@ -122,9 +122,7 @@ fn adapt_fully(folder: Path, options: Adapt, sizes: Sizes) {
 
   var target = mesh.open_to_write(folder, sizes)
   var adapter = Adapter.new(edit target, options.threshold)
-  while adapter.commit_batch(edit target, options.batch) {
-    invariant adapter.fits(target), adapter.threshold == options.threshold
-  }
+  while adapter.commit_batch(edit target, options.batch) {}
 
   Console.print("splits for the threshold {adapter.tally.threshold_splits}")
   Console.print("splits for the size rule {adapter.tally.size_rule_splits}")

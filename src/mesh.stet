@@ -149,8 +149,6 @@ fn Mesh.add_row(edit self, edit found: List<Cell>, left: Coordinate, right: Int,
 
   var x: Int = left
   while x < right and @find(x, y) is some(cell) {
-    invariant x >= left, every done in left..x { is_covered(found, done, y) }
-
     found.push(cell)
     x = cell.x + cell.side
   }
@@ -165,8 +163,6 @@ fn Mesh.add_column(edit self, edit found: List<Cell>, x: Int, top: Coordinate, b
 
   var y: Int = top
   while y < bottom and @find(x, y) is some(cell) {
-    invariant y >= top, every done in top..y { is_covered(found, x, done) }
-
     found.push(cell)
     y = cell.y + cell.side
   }

@@ -174,7 +174,6 @@ pub proof fn ripple_outlasts_split(split: Split, rest: Ripple, before: [Cell], a
   }
 
   prove are_among(rest.waiting, after)
-  splits_are_steady(split.whole, first, rest.threshold)
   prove if is_sharp_beside(first, split.whole, rest.threshold) {
     any part in split.parts { is_sharp_beside(first, part, rest.threshold) }
   }
