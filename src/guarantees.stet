@@ -33,6 +33,17 @@ pub spec fn are_among(some_cells: [Cell], cells: [Cell]) -> Bool {
   every cell in some_cells { cells.has(cell) }
 }
 
+// The claims about valid meshes would hold trivially if there were none, so this shows one.
+pub proof fn four_quarters_are_valid(whole: Cell, levels: Levels) {
+  require whole.x == 0,
+    whole.y == 0,
+    whole.side == levels.width(),
+    whole.side == 2 * levels.base_side()
+  claim is_valid(whole.quarters(), levels)
+
+  quarters_cover_the_whole(whole.quarters(), whole)
+}
+
 proof fn one_cell_at_a_point(cells: [Cell], a: Cell, b: Cell, x: Int, y: Int) {
   require cells.has(a), cells.has(b), a != b, a.covers(x, y), b.covers(x, y)
   claim times_covered(cells, x, y) >= 2
