@@ -41,7 +41,9 @@
 - A page from another history is damage too, even if it's well formed: one from a copy of the folder
   that was changed apart, or one that a lost write left in place. It's told by a 32-bit checksum, so
   about one in four billion would pass. Pages from before there were stamps are still read, and get
-  this protection when they're next written. An earlier build can't read what this one has written.
+  this protection when they're next written.
+- A build from before there were stamps says "the head is corrupt" of a mesh that this one has opened
+  to write.
 - Every command checks the head and the root page, and then only the pages that it needs. `check`
   and `export` read them all. An older head whose pages are all intact is read as that older mesh.
 - If an export meets a damaged page, it stops with exit code 3, and what it printed is incomplete.

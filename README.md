@@ -53,31 +53,51 @@ from a neighbor. Cells of the base level are never merged.
 ## How it's stored
 
 The cells are in a B+ tree of checksummed 4 KB pages, in Z-order. A commit writes its changes to free
-pages, syncs them, and then replaces a small head file, so a crash needs no recovery.
+pages, syncs them, and then replaces a small head file, so a crash needs no recovery. Each link to a
+page has a stamp that's part of the page's checksum, so a page from another history doesn't pass.
 
-A mesh of 17 million cells took 310 MB. On it, `init` took 4 s, `export` 1 s, `check` 19 s and an
+A mesh of 17 million cells took 310 MB. On it, `init` took 4 s, `export` 1 s, `check` 11 s and an
 `adapt` of 190,000 splits 25 s, each in under 25 MB of memory.
 
 ## What's proved, and what's tested
 
-Proved:
-- A split or a merge keeps the total, and covers each point as often as it was covered before.
-- A split or a merge keeps touching cells within one level, provided that it was given all of the
-  cell's neighbors. Finding those in the tree is only tested.
-- Among the neighbors that were found, `adapt` splits only a sharp cell, or one that a chain of ever
-  larger neighbors links to a sharp cell. Sharp means what the table above says.
-- Four quarters that are considered for a merge are merged exactly when the rule above allows.
+The proofs about cells stop at the page tree. They take it that the tree returns only cells that it
+holds, and makes just the replacements that it's asked to. That is only tested.
+
+Proved, on that footing:
+- A split, a merge or a change of quantity keeps a valid mesh valid: each point is covered once,
+  touching cells are within one level, none is coarser than the base level, and the recorded count
+  and total are those of the cells. After `init`, nothing else replaces a cell.
+- A split or a merge keeps the total.
+- Looking up a point gives a cell that covers it, and looking up a cell's neighbors misses none.
+- `adapt` splits only a sharp cell, or one that a chain of ever larger neighbors links to a sharp
+  cell. That's judged on the mesh as it is at that split, by this run's threshold and the table.
+- `adapt` merges four quarters only if the rule above allows it, on this mesh and at this threshold.
+- Once a line has been parsed, `set`, `add` and `move` change just the cells at their points, by the
+  amounts given, and the total by just that much.
+
+Also proved:
 - The curve visits each point once.
 - A commit saves the head only after a sync of the pages, and writes no page after that sync.
   `apply` never commits after a refused line.
+- Opening a mesh takes a lock before it reads the head. A writer that opens one saves the head again
+  before it cuts the page file or starts its work.
 
 Only tested:
 - The tree stores and finds cells correctly. It's compared with a plain list.
+- `init` makes a valid mesh, and a commit saves the count and the total with the cells.
 - `adapt` misses no split or merge, and gives the same mesh however often it's stopped. It's compared
-  with a slow model, and the cover, the total and the size rule are checked after each commit.
-- `set`, `add` and `move` change the right cells by the right amounts.
+  with a slow model down to level 31. With stops, that's down to level 4, and the cover, the total
+  and the size rule are checked after each commit.
+- `apply` parses its lines correctly, and gives the right reason for a refusal. It's compared with
+  the model too.
+- `check` finds a gap, a wrong total or a steep step. It doesn't find neighbors in the way that
+  `adapt` does, and the points that it looks at are proved to reach every larger neighbor.
+- Damage is reported: a changed byte, a cut file, a head from another mesh, a page from a copy that
+  was changed apart, and a page that a lost write left in place.
 - Commits survive kills, power cuts and disk errors, in simulation, and real kills of the program.
-- Readers and writers can run at once.
+- Readers and writers can run at once, and no page is reused while a reader may need it.
 
-Checked at run time: each page's checksum as it's read, and that the cells which a step replaces are
-in the tree and cover the same stretch of the curve as the new ones.
+Checked at run time: each page's checksum as it's read, that the head matches the root page, that
+every stored cell is a square of the grid, and that the cells which a step replaces are in the tree
+and cover the same stretch of the curve as the new ones.
