@@ -388,6 +388,29 @@ test "two adapts, an apply and a check all run at once" with scenarios {
   })
 }
 
+test "an export beside an adapt of several commits shows just one of them" with scenarios {
+  with_tool(() => {
+    _ = output("init m --base-level 2 --max-level 3")
+    _ = output("apply m", input: "set 0 0 40")
+    before = output("export m")
+    exported = simulate(only: [], () => {
+      adapting = start_command("adapt m --threshold 30 --batch 1")
+      during = output("export m")
+      expect adapting.wait_for_exit(1m) == 0
+      during
+    })
+
+    // Each commit splits one more of the first four cells.
+    after = output("export m")
+    commits = List.filled_by(5, splits => {
+      csv((after.lines()[1..1 + 4 * splits] + before.lines()[1 + splits..]).map(row => "{row}"))
+    })
+
+    expect commits[0] == before and commits[4] == after
+    expect commits.has(exported)
+  })
+}
+
 test "a picture has a square for each cell, shaded by its density" with scenarios {
   with_tool(() => {
     _ = output("init m --base-level 1 --max-level 3")
