@@ -21,8 +21,8 @@ fn commit_each(quantities: [Int]) {
   }
 }
 
-fn holds(quantity: Int) -> Bool {
-  var (pager, head) = open_to_read("m", 4)
+fn holds(quantity: Int, folder: Path = "m") -> Bool {
+  var (pager, head) = open_to_read(folder, 4)
   pager.read(head.root, node => node == leaf_of(quantity))
 }
 
@@ -63,6 +63,18 @@ test "a reader keeps its commit, and the room that this took is given back later
   commit_each([9])
   commit_each([10])
   expect holds(10) and pages_in_file() == 2
+}
+
+test "a writer keeps to its own mesh when another takes the folder's name" {
+  create_with(1)
+  var (pager, head) = open_to_write("m", 4)
+  io.rename("m", "moved")
+  create_with(2)
+
+  _ = pager.remove(head.root)
+  head.root = pager.add(leaf_of(3), 0)
+  pager.commit(head)
+  expect holds(2) and holds(3, "moved")
 }
 
 test "damage to either file is reported" {
