@@ -57,6 +57,29 @@ claim never uses tree.Tree.replace except [
   mesh.Mesh.merge,
 ]
 
+// A folder's name may pass to another mesh while a command runs. So the only names that are looked
+// up are those of the folder, to open it, and of apply's input.
+claim never uses files except [
+  io.Folder.open_or_create,
+  io.Folder.open_to_edit,
+  io.Folder.open_to_read,
+  io.reader_or_stdin,
+  io.Folder.exists,
+  io.Folder.lock,
+  io.Folder.open,
+  io.Folder.open_to_write,
+  io.Folder.read,
+  io.Folder.save,
+  io.File.lock,
+  io.File.read_exact,
+  io.File.resize,
+  io.File.size,
+  io.File.sync,
+  io.File.unlock,
+  io.File.write_at,
+  io.Reader.each_line,
+]
+
 fn main() -> u8 { run(Sizes {}) }
 
 fn run(sizes: Sizes) -> u8 {
@@ -82,6 +105,9 @@ fn report(failure: Failure, message: Str) -> u8 {
 }
 
 fn perform(command: Command, sizes: Sizes) {
+  // The folder is opened just once. `open_or_create` counts as an `open_to_edit`.
+  claim io.Folder.open_to_edit.calls.size + io.Folder.open_to_read.calls.size <= 1
+
   match command {
     :init(folder, options) => init(folder.path(), options, sizes)
     :apply(folder, input) => apply(folder.path(), input?.path(), sizes)

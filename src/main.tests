@@ -1,8 +1,9 @@
 // These tests run the whole command on a simulated machine.
+import file_details
 import sim
 import server/scenarios {
   CommandResult, check_all_or_nothing, check_concurrent, read_file_bytes, run_command, power_loss,
-  set_disk_fault, start_command, write_file,
+  set_disk_fault, start_command, write_file, main_host, wait,
 }
 import ./page
 
@@ -408,6 +409,39 @@ test "an export beside an adapt of several commits shows just one of them" with 
 
     expect commits[0] == before and commits[4] == after
     expect commits.has(exported)
+  })
+}
+
+fn point_link_at(folder: Path) {
+  main_host().run_function(() => {
+    io.remove("current") catch _ { panic("the disk works") }
+    file_details.make_symlink(folder, "current") catch _ { panic("the disk works") }
+  })
+}
+
+test "running and waiting writers keep to their mesh when its link is pointed elsewhere"
+    with scenarios {
+  second = each("apply FOLDER more", "adapt FOLDER --threshold 30 --batch 1")
+  with_tool(() => {
+    write_file("more", scattered)
+    for folder in ["m", "calm", "other"] {
+      _ = output("init {folder} --base-level 2 --max-level 4")
+    }
+
+    untouched = output("export other")
+    _ = output("apply calm", input: "set 0 0 40")
+    _ = output(second.replace("FOLDER", "calm"))
+
+    point_link_at("m")
+    running = start_command("apply current")
+    wait(1s)
+    waiting = start_command(second.replace("FOLDER", "current"))
+    wait(1s)
+    point_link_at("other")
+    running.type_text("set 0 0 40\n")
+    running.close_input()
+    expect running.wait_for_exit(1m) == 0 and waiting.wait_for_exit(1m) == 0
+    expect output("export m") == output("export calm") and output("export other") == untouched
   })
 }
 
