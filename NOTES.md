@@ -37,6 +37,8 @@
   count of commits in `status` tells which.
 - While any reader is open, old pages aren't reused, so the file grows with each commit. Free pages
   are reused afterward, but only those at the end of the file are given back, by a later writer.
+- A command keeps to the folder that it opened, even if that's renamed or a link to it is pointed
+  elsewhere. The folder may be reached by a symbolic link, but its two files can't be such links.
 - A folder with no mesh.head has no mesh, and `init` overwrites any mesh.pages that's left in it.
 - A page from another history is damage too, even if it's well formed: one from a copy of the folder
   that was changed apart, or one that a lost write left in place. It's told by a 32-bit checksum, so

@@ -29,7 +29,7 @@ data SavedHead { head: Head, page_count: Number }
 SavedHead is Bytes { is_saved = true }
 
 pub type Pager {
-  folder: Path,
+  folder: io.Folder,
   file: io.File,
   turn: io.Lock?,  // A reader has none.
   cache_pages: Int,
@@ -46,41 +46,39 @@ pub type Pager {
 fn first_stamp() -> u32 { u32(Random.below(1 << 32)) }
 
 // There's no mesh in the folder until the first commit.
-pub fn create(folder: Path, cache_pages: Int) -> Pager {
-  io.make_folders(folder)
-  turn = io.lock("{folder}/")
-  if io.exists("{folder}/mesh.head") { fail Refusal.already_exists }
+pub fn create(path: Path, cache_pages: Int) -> Pager {
+  folder = io.Folder.open_or_create(path)
+  turn = folder.lock()
+  if folder.exists("mesh.head") { fail Refusal.already_exists }
 
-  file = io.open_to_write("{folder}/mesh.pages")
+  file = folder.open_to_write("mesh.pages")
   file.resize(0)
   Pager { folder, file, turn, cache_pages, next_stamp: first_stamp(), space: Space.new(0, Set()) }
 }
 
-pub fn open_to_read(folder: Path, cache_pages: Int) -> (Pager, Head) {
+pub fn open_to_read(path: Path, cache_pages: Int) -> (Pager, Head) {
   // The lock comes first, or the head's pages could be reused before it's taken.
   claim before read_head(_, _) { io.File.lock returned _ }
   claim never uses io.File.unlock
 
-  if not io.exists("{folder}/mesh.head") { fail Refusal.no_mesh }
-
-  file = io.open("{folder}/mesh.pages")
+  folder = open_folder(() => io.Folder.open_to_read(path))
+  file = folder.open("mesh.pages")
   file.lock(shared: true)
   head = read_head(folder, file).head
   space = Space.new(0, Set())
   (Pager { folder, file, turn: none, cache_pages, last_commit: head.root.commit, space }, head)
 }
 
-pub fn open_to_write(folder: Path, cache_pages: Int) -> (Pager, Head) {
+pub fn open_to_write(path: Path, cache_pages: Int) -> (Pager, Head) {
   // A writer has its turn before it reads the head, and makes that durable before it changes a
   // page.
-  claim before read_head(_, _) { io.lock returned _ }
-  claim before io.File.resize(_, _) { io.save returned _ }
-  claim if succeeds { io.save returned _ }
+  claim before read_head(_, _) { io.Folder.lock returned _ }
+  claim before io.File.resize(_, _) { io.Folder.save returned _ }
+  claim if succeeds { io.Folder.save returned _ }
 
-  if not io.exists("{folder}/mesh.head") { fail Refusal.no_mesh }
-
-  turn = io.lock("{folder}/")
-  file = io.open_to_write("{folder}/mesh.pages", create: false)
+  folder = open_folder(() => io.Folder.open_to_edit(path))
+  turn = folder.lock()
+  file = folder.open_to_write("mesh.pages", create: false)
   SavedHead { head, page_count } = read_head(folder, file)
   var space = find_space(file, head.root, page_count)
   if has_no_readers(file) { space.note_no_readers() }
@@ -95,6 +93,13 @@ pub fn open_to_write(folder: Path, cache_pages: Int) -> (Pager, Head) {
   file.resize(space.page_count * page.size)
   last_commit = head.root.commit
   (Pager { folder, file, turn, cache_pages, last_commit, next_stamp: first_stamp(), space }, head)
+}
+
+// Refuses a folder that's missing, or has no mesh.
+fn open_folder(open: fn() -> io.Folder fails io.Error) -> io.Folder {
+  folder = open() catch io.Error { reason: :missing | :not_folder, .. } { fail Refusal.no_mesh }
+  if not folder.exists("mesh.head") { fail Refusal.no_mesh }
+  folder
 }
 
 // Looks at a node, which stays in the tree.
@@ -146,9 +151,9 @@ pub fn Pager.commit(edit self, head: Head) {
   require head.root.commit == @last_commit + 1
 
   // The head is saved only after a sync, and no page is written after that sync.
-  claim before io.save(_, _, _) { io.File.sync returned _ }
+  claim before io.Folder.save { io.File.sync returned _ }
   claim before io.File.write_at(_, _, _) { not io.File.sync called }
-  claim if succeeds { io.save returned _ }
+  claim if succeeds { io.Folder.save returned _ }
 
   if has_no_readers(@file) { @space.note_no_readers() }
   @write_out()
@@ -209,15 +214,14 @@ fn read_node(file: io.File, link: Link) -> Node {
   page.decode(contents, link) else fail Damaged { what: "page {link.page} is corrupt" }
 }
 
-fn save_head(folder: Path, saved: SavedHead) {
+fn save_head(folder: io.Folder, saved: SavedHead) {
   body = bytes.encode(saved)
-  io.save("{folder}/mesh.head", concat([crc.crc32c(0, body).le_bytes(), body]))
+  folder.save("mesh.head", concat([crc.crc32c(0, body).le_bytes(), body]))
 }
 
 // Reading the root shows that the head belongs with these pages, before anything relies on it.
-fn read_head(folder: Path, pages: io.File) -> SavedHead {
-  saved = decode_head(io.read("{folder}/mesh.head"))
-    else fail Damaged { what: "the head is corrupt" }
+fn read_head(folder: io.Folder, pages: io.File) -> SavedHead {
+  saved = decode_head(folder.read("mesh.head")) else fail Damaged { what: "the head is corrupt" }
   _ = read_node(pages, saved.head.root)
   saved
 }

@@ -93,8 +93,9 @@ test "damage to either file is reported" {
 test "a writer refuses a head that leaves out a page in use, and doesn't cut it off" {
   create_with(0)
   commit_each([1])
-  saved = read_head("m", io.open("m/mesh.pages"))
-  save_head("m", SavedHead { ..saved, page_count: 1 })
+  folder = io.Folder.open_to_edit("m")
+  saved = read_head(folder, folder.open("mesh.pages"))
+  save_head(folder, SavedHead { ..saved, page_count: 1 })
   expect commit_each([]) fails Damaged { what: "page 1 is missing" }
   expect holds(1)
 }
