@@ -162,6 +162,18 @@ test "a damaged file is reported, and never read as a mesh" (
 
 fn contents_of(path: Str) -> List<u8> { read_file_bytes(path) else panic("init made this file") }
 
+test "a mesh that has lost only a free page can still be changed" with scenarios {
+  with_tool(() => {
+    _ = output("init m --base-level 1 --max-level 2")
+    for _ in 0..2 { _ = output("apply m", input: "add 0 0 1") }
+    write_file("m/mesh.pages", contents_of("m/mesh.pages")[..page.size])
+
+    expect output("check m") == "ok\n"
+    _ = output("apply m", input: "add 0 0 1")
+    expect output("cell m 0 0") == csv(["0,0,2,1,3"])
+  })
+}
+
 fn copy_mesh(from: Str, to: Str) {
   for name in ["mesh.head", "mesh.pages"] {
     write_file("{to}/{name}", contents_of("{from}/{name}"))
