@@ -162,6 +162,35 @@ test "a damaged file is reported, and never read as a mesh" (
 
 fn contents_of(path: Str) -> List<u8> { read_file_bytes(path) else panic("init made this file") }
 
+// This reads and rewrites every page of a mesh of 8 by 8 cells.
+fn add_to_each_cell() -> Text { List.filled_by(64, i => "add {i % 8} {i / 8} 1\n").join("") }
+
+test "after any damage, a mesh can be changed just if it passes check" (
+  rewrites: u8,
+  from_end: u32,
+  is_cut: Bool,
+) with scenarios {
+  with_tool(() => {
+    _ = output("init m --base-level 3 --max-level 3")
+    for _ in 0..rewrites % 4 { _ = output("apply m", input: add_to_each_cell()) }
+    copy_mesh("m", "intact")
+    _ = output("apply intact", input: add_to_each_cell())
+
+    var pages = contents_of("m/mesh.pages")
+    at = pages.size - 1 - Int(from_end) % pages.size
+    if is_cut { pages.truncate(at) } else { pages[at] ^= 0x10 }
+    write_file("m/mesh.pages", pages)
+
+    checked = run_command("check m").exit_code
+    expect run_command("apply m", input: add_to_each_cell()).exit_code == checked
+    if checked == 0 {
+      expect output("export m") == output("export intact")
+    } else {
+      expect checked == 3
+    }
+  })
+}
+
 test "a mesh that has lost only a free page can still be changed" with scenarios {
   with_tool(() => {
     _ = output("init m --base-level 1 --max-level 2")
