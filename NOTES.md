@@ -47,5 +47,7 @@
 - A build from before there were stamps says "the head is corrupt" of a mesh that this one has opened
   to write.
 - Every command checks the head and the root page, and then only the pages that it needs. `check`
-  and `export` read them all. An older head whose pages are all intact is read as that older mesh.
+  and `export` read all that are in use. An older head whose pages are all intact is read as that
+  older mesh.
+- Damage to free pages does no harm, and isn't reported, even if they've been cut off the file.
 - If an export meets a damaged page, it stops with exit code 3, and what it printed is incomplete.

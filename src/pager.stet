@@ -79,7 +79,10 @@ pub fn open_to_write(path: Path, cache_pages: Int) -> (Pager, Head) {
   folder = open_folder(() => io.Folder.open_to_edit(path))
   turn = folder.lock()
   file = folder.open_to_write("mesh.pages", create: false)
-  SavedHead { head, page_count } = read_head(folder, file)
+  SavedHead { head, page_count: counted } = read_head(folder, file)
+
+  // If the file was cut short, that's damage only where a page was in use.
+  page_count = min(counted, file.size() / page.size)
   var space = find_space(file, head.root, page_count)
   if has_no_readers(file) { space.note_no_readers() }
   space.trim()
@@ -194,10 +197,6 @@ fn has_no_readers(file: io.File) -> Bool {
 
 // No list of free pages is saved, since the branches, which are few, name every page that's in use.
 fn find_space(file: io.File, root: Link, page_count: Number) -> Space {
-  if file.size() < page_count * page.size {
-    fail Damaged { what: "page {file.size() / page.size} is missing" }
-  }
-
   var in_use = Set<Number>(), pending: List<Link> = [root]
   while pending.pop() is some(link) {
     if link.page >= page_count { fail Damaged { what: "page {link.page} is missing" } }
