@@ -125,6 +125,20 @@ test "whatever fails, apply makes all of its changes or none" with scenarios {
   })
 }
 
+fn set_free_bytes(count: Int) {
+  main_host().edit_disk(disk => { disk.free_bytes = count })
+}
+
+test "an apply that fills the disk doesn't keep out a smaller one" with scenarios {
+  with_tool(() => {
+    _ = output("init m --base-level 3 --max-level 3")
+    set_free_bytes(8 * page.size)
+    expect run_command("apply m", input: add_to_each_cell()).exit_code == 4
+    _ = output("apply m", input: "add 0 0 1")
+    expect output("cell m 0 0") == csv(["0,0,1,3,1"])
+  })
+}
+
 test "a command beside an apply acts as if it ran before or after it" with scenarios {
   (first, second) =
     each(("apply m a", "apply m b"), ("apply m a", "export m"), ("export m", "apply m a"))
