@@ -129,6 +129,30 @@ fn set_free_bytes(count: Int) {
   main_host().edit_disk(disk => { disk.free_bytes = count })
 }
 
+test "whatever room there is, a command that commits nothing takes none from the next" (
+  room: u32,
+  rewrites: u8,
+) with scenarios {
+  (command, ending) =
+    each(("apply m", ""), ("apply m", "refuse this"), ("adapt m --threshold 1 --batch 999", ""))
+  with_tool(() => {
+    _ = output("init m --base-level 3 --max-level 4")
+    for _ in 0..rewrites % 3 { _ = output("apply m", input: add_to_each_cell()) }
+    _ = output("apply m", input: "add 0 0 500\nadd 9 9 500")
+    copy_mesh("m", "calm")
+    free_bytes = Int(room) % (16 * page.size)
+    set_free_bytes(free_bytes)
+    fits = run_command("apply calm", input: "add 0 0 1").exit_code == 0
+
+    set_free_bytes(free_bytes)
+    has_failed = run_command(command, input: add_to_each_cell() + ending).exit_code != 0
+    if fits and has_failed {
+      _ = output("apply m", input: "add 0 0 1")
+      expect output("export m") == output("export calm")
+    }
+  })
+}
+
 test "an apply that fills the disk doesn't keep out a smaller one" with scenarios {
   with_tool(() => {
     _ = output("init m --base-level 3 --max-level 3")
