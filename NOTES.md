@@ -37,6 +37,8 @@
   count of commits in `status` tells which.
 - While any reader is open, old pages aren't reused, so the file grows with each commit. Free pages
   are reused afterward, but only those at the end of the file are given back, by a later writer.
+- A command that fails or is refused may leave the page file larger, or even the disk full. The next
+  writer gives that room back before it needs any, and an `apply` of no lines will do.
 - A command keeps to the folder that it opened, even if that's renamed or a link to it is pointed
   elsewhere. The folder may be reached by a symbolic link, but its two files can't be such links.
 - A folder with no mesh.head has no mesh, and `init` overwrites any mesh.pages that's left in it.

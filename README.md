@@ -81,7 +81,7 @@ Also proved:
 - A commit saves the head only after a sync of the pages, and writes no page after that sync.
   `apply` never commits after a refused line.
 - Opening a mesh takes a lock before it reads the head. A writer that opens one saves the head again
-  before it cuts the page file or starts its work.
+  before it starts its work, or cuts off any page that the head counts.
 
 Only tested:
 - The tree stores and finds cells correctly. It's compared with a plain list.

@@ -426,7 +426,7 @@ test "whatever fails in a ripple, the mesh is valid, and adapt can finish it" wi
 }
 
 test "whichever sync fails, what the next adapt commits survives a power cut" with scenarios {
-  good_syncs = each(0..23)  // Opening takes two, and each commit three.
+  good_syncs = each(0..25)  // Opening takes four, as it gives pages back, and each commit three.
   expect_recovery(() => {
     set_disk_fault(:error_after(good_syncs), checks_next_run: false)
     result = run_command(small_commits)

@@ -70,10 +70,14 @@ pub fn open_to_read(path: Path, cache_pages: Int) -> (Pager, Head) {
 }
 
 pub fn open_to_write(path: Path, cache_pages: Int) -> (Pager, Head) {
-  // A writer has its turn before it reads the head, and makes that durable before it changes a
-  // page.
+  // A writer has its turn before it reads the head, and makes that durable before it changes or
+  // cuts off a page that the head counts.
   claim before read_head(_, _) { io.Folder.lock returned _ }
-  claim before io.File.resize(_, _) { io.Folder.save returned _ }
+  claim before io.File.resize(_, size) {
+    io.Folder.save returned _
+      or any read_head(_, _) returned saved { size == saved.page_count * page.size }
+  }
+
   claim if succeeds { io.Folder.save returned _ }
 
   folder = open_folder(() => io.Folder.open_to_edit(path))
@@ -84,16 +88,22 @@ pub fn open_to_write(path: Path, cache_pages: Int) -> (Pager, Head) {
   // If the file was cut short, that's damage only where a page was in use.
   page_count = min(counted, file.size() / page.size)
   var space = find_space(file, head.root, page_count)
-  if has_no_readers(file) { space.note_no_readers() }
-  space.trim()
+
+  // What an unfinished commit added goes first, since it may have filled the disk. And if its sync
+  // failed, the system may never save those blocks, even if they're written again.
+  if file.size() > counted * page.size { file.resize(counted * page.size) }
 
   // The last writer may have died before this head was durable. A power cut would then bring back
-  // the one before, whose pages are about to be reused.
-  save_head(folder, SavedHead { head, page_count: space.page_count })
+  // the one before. So its pages are reused, or left out of the count, only after this save.
+  save_head(folder, SavedHead { head, page_count })
 
-  // This also cuts off what an unfinished commit added. If its sync failed, the system may never
-  // save those blocks, even if they're written again.
-  file.resize(space.page_count * page.size)
+  if has_no_readers(file) { space.note_no_readers() }
+  space.trim()
+  if space.page_count < page_count {
+    save_head(folder, SavedHead { head, page_count: space.page_count })
+    file.resize(space.page_count * page.size)
+  }
+
   last_commit = head.root.commit
   (Pager { folder, file, turn, cache_pages, last_commit, next_stamp: first_stamp(), space }, head)
 }

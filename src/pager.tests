@@ -149,6 +149,31 @@ test "a commit leaves no hole in the file for a failed sync to fill" {
   expect holds(1)
 }
 
+test "writers that stop as they open the mesh keep the pages that a power cut may need" {
+  create_with(0)
+  commit_each([1])
+
+  // This commit is in the first page, so the last one looks free. But its head isn't durable.
+  var (pager, head) = open_to_write("m", 4)
+  _ = pager.remove(head.root)
+  head.root = pager.add(leaf_of(2), 0)
+  Disk.syncs_before_failure = 2
+  expect pager.commit(head) fails InDoubt { .. }
+  _ = take pager
+  expect head.root.page == 0 and holds(2)
+
+  for good_syncs in [each(0..4), 0] {
+    Disk.syncs_before_failure = good_syncs
+    commit_each([]) catch _ {}  // It may get as far as opening the mesh.
+  }
+
+  Disk.syncs_before_failure = none
+  Disk.restart(each(0..20))
+  expect holds(1) or holds(2)
+  commit_each([3])
+  expect holds(3)
+}
+
 fn fail_to_commit() {
   var (pager, head) = open_to_write("m", 4)
   _ = pager.remove(head.root)
