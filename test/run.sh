@@ -11,6 +11,14 @@ code=0
 test "$code" = 1
 grep -q "there's no mesh" err
 
+# Output that can't be written is a file error, whichever command prints it.
+for command in 'export m' 'status m' 'cell m 0 0' 'check m' 'adapt m --threshold 1'; do
+  code=0
+  "$PROGRAM" $command > /dev/full 2> err || code=$?
+  test "$code" = 4
+  grep -q 'the disk is full' err
+done
+
 # The demo gives small cells at the wing's edge, and large ones far from it.
 sh "$(dirname "$0")/../examples/wing.sh" "$PROGRAM" > /dev/null
 test "$("$PROGRAM" check wing)" = ok
