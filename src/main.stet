@@ -104,6 +104,11 @@ fn report(failure: Failure, message: Str) -> u8 {
   io.report(failure.exit_code, "mesh: {system.unquoted_line(message)}")
 }
 
+// Unlike `Console.print`, this fails if the lines can't be written.
+fn print(lines: [Text]) {
+  io.with_stdout(add => for line in lines { add("{line}\n") })
+}
+
 fn perform(command: Command, sizes: Sizes) {
   // The folder is opened just once. `open_or_create` counts as an `open_to_edit`.
   claim io.Folder.open_to_edit.calls.size + io.Folder.open_to_read.calls.size <= 1
@@ -150,16 +155,18 @@ fn adapt_fully(folder: Path, options: Adapt, sizes: Sizes) {
   var adapter = Adapter.new(edit target, options.threshold)
   while adapter.commit_batch(edit target, options.batch) {}
 
-  Console.print("splits for the threshold {adapter.tally.threshold_splits}")
-  Console.print("splits for the size rule {adapter.tally.size_rule_splits}")
-  Console.print("merges {adapter.tally.merges}")
-  Console.print("commits {adapter.tally.commits}")
+  print([
+    "splits for the threshold {adapter.tally.threshold_splits}",
+    "splits for the size rule {adapter.tally.size_rule_splits}",
+    "merges {adapter.tally.merges}",
+    "commits {adapter.tally.commits}",
+  ])
 }
 
 fn print_cell(folder: Path, x: Int, y: Int, sizes: Sizes) {
   var source = mesh.open_to_read(folder, sizes)
   cell = source.find(x, y) else fail changes.Problem.outside
-  Console.print(export.csv_of_cell(cell, source.summary.levels))
+  print([export.csv_of_cell(cell, source.summary.levels)])
 }
 
 fn print_cells(folder: Path, format: export.Format, sizes: Sizes) {
@@ -170,19 +177,24 @@ fn print_cells(folder: Path, format: export.Format, sizes: Sizes) {
 fn print_status(folder: Path, sizes: Sizes) {
   source = mesh.open_to_read(folder, sizes)
   summary = source.summary
-  Console.print("width {summary.levels.width()}")
-  Console.print("levels {summary.levels.base} to {summary.levels.max}")
-  Console.print("cells {summary.cell_count}")
-  Console.print("total {summary.total}")
-  Console.print("commits {source.commit_number()}")
+  var lines: List<Text> = [
+    "width {summary.levels.width()}",
+    "levels {summary.levels.base} to {summary.levels.max}",
+    "cells {summary.cell_count}",
+    "total {summary.total}",
+    "commits {source.commit_number()}",
+  ]
+
   if summary.ripple_start is some(at) {
     (x, y) = curve.point(at)
-    Console.print("unfinished ripple from {x} {y}")
+    lines.push("unfinished ripple from {x} {y}")
   }
+
+  print(lines)
 }
 
 fn check(folder: Path, sizes: Sizes) {
   var source = mesh.open_to_read(folder, sizes)
   audit.check(edit source)
-  Console.print("ok")
+  print(["ok"])
 }
