@@ -146,6 +146,20 @@ test "a restart changes neither the steps nor their order" (seed: u64) {
   expect history(seed, 1) == history(seed, 1_000_000)
 }
 
+test "a commit that only drops a ripple is counted" {
+  mesh.create("m", Levels { base: 1, max: 4 }, 0, tiny)
+  set(0, 0, 1000)
+  _ = adapt_fully(999)
+  set(0, 8, 500)
+  set(8, 8, 500)
+  expect adapt_for(1, 200, 1, () => {}).tally == Tally { size_rule_splits: 1, commits: 1 }
+
+  stopped_at = mesh.open_to_read("m", tiny).commit_number()
+  tally = adapt_fully(600)
+  expect mesh.open_to_read("m", tiny).commit_number() == stopped_at + 1
+  expect tally == Tally { commits: 1 }
+}
+
 test "an even spread is never split, even by the lowest threshold" (total: Size) {
   mesh.create("m", Levels { base: 2, max: 6 }, total, tiny)
   expect adapt_fully(1) == Tally {}
