@@ -55,6 +55,11 @@ pub fn Adapter.commit_batch(edit self, edit target: Mesh, batch: Batch) -> Bool 
   claim before Mesh.split(_, split) { split.reason.threshold == old @threshold }
   claim before Mesh.merge(_, merge) { merge.threshold == old @threshold }
 
+  // The tally counts just the commits that the mesh does.
+  claim if succeeds {
+    @tally.commits - old @tally.commits == target.commit_number() - old target.commit_number()
+  }
+
   var steps = 0
   while steps < batch and (@split_one(edit target) or @merge_one(edit target)) { steps += 1 }
 

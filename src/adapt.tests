@@ -21,8 +21,10 @@ data Outcome { is_done: Bool, tally: Tally }
 fn adapt_for(commits: Int, threshold: Int, batch: Int, after_commit: fn()) -> Outcome {
   var target = mesh.open_to_write("m", tiny)
   var adapter = Adapter.new(edit target, threshold)
+  earlier_commits = target.commit_number()
   for _ in 0..commits {
     has_more = adapter.commit_batch(edit target, batch)
+    expect adapter.tally.commits == target.commit_number() - earlier_commits
     after_commit()
     if not has_more { return Outcome { is_done: true, tally: adapter.tally } }
   }
@@ -144,6 +146,21 @@ fn history(seed: u64, steps_in_a_run: Int) -> List<List<Square>> {
 test "a restart changes neither the steps nor their order" (seed: u64) {
   set_time_limit(120s)
   expect history(seed, 1) == history(seed, 1_000_000)
+}
+
+test "whatever changes between stops, each commit is valid and counted" (seed: u64) {
+  set_time_limit(120s)
+  var rng = random.new(seed)
+  mesh.create("m", Levels { base: 1, max: 4 }, 0, tiny)
+  for _ in 0..40 {
+    if rng.below(2) == 0 { set(rng.below(16), rng.below(16), rng.below(1000)) }
+    total = committed_squares().sum(square => square.quantity)
+    _ = adapt_for(1 + rng.below(3), 1 + rng.below(2000), 1, () => {
+      squares = committed_squares()
+      expect is_gentle(squares) and covers_once(squares, 16)
+      expect squares.sum(square => square.quantity) == total
+    })
+  }
 }
 
 test "a commit that only drops a ripple is counted" {
