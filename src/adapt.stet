@@ -60,11 +60,12 @@ pub fn Adapter.commit_batch(edit self, edit target: Mesh, batch: Batch) -> Bool 
     @tally.commits - old @tally.commits == target.commit_number() - old target.commit_number()
   }
 
+  earlier_commits = target.commit_number()
   var steps = 0
   while steps < batch and (@split_one(edit target) or @merge_one(edit target)) { steps += 1 }
 
   target.commit(ripple_start: @ripple.map(ripple => start_of(ripple.waiting[0])))
-  if steps > 0 { @tally.commits += 1 }
+  @tally.commits += target.commit_number() - earlier_commits
   steps == batch
 }
 
