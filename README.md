@@ -79,9 +79,10 @@ Proved, on that footing:
 Also proved:
 - The curve visits each point once.
 - A commit saves the head only after a sync of the pages, and writes no page after that sync.
-  `apply` never commits after a refused line.
-- Opening a mesh takes a lock before it reads the head. A writer that opens one saves the head again
-  before it starts its work, or cuts off any page that the head counts.
+- `apply` commits only when it has read all of its input, and never after a refused line.
+- A command opens its folder just once, and reaches the mesh's files only through that.
+- Opening a mesh takes a lock before it reads the head, and a writer's is exclusive. A writer saves
+  the head again before it starts its work, or cuts off any page that the head counts.
 
 Only tested:
 - The tree stores and finds cells correctly. It's compared with a plain list.
@@ -93,10 +94,12 @@ Only tested:
   the model too.
 - `check` finds a gap, a wrong total or a steep step. It doesn't find neighbors in the way that
   `adapt` does, and the points that it looks at are proved to reach every larger neighbor.
-- Damage is reported: a changed byte, a cut file, a head from another mesh, a page from a copy that
-  was changed apart, and a page that a lost write left in place.
+- Damage to the head or to a page in use is reported: a changed byte, a cut file, a head from another
+  mesh, a page from a copy that was changed apart, and a page that a lost write left in place.
 - Commits survive kills, power cuts and disk errors, in simulation, and real kills of the program.
-- Readers and writers can run at once, and no page is reused while a reader may need it.
+  A command that fills the disk doesn't keep out a smaller one.
+- Readers and writers can run at once. They hold their locks to the end, and no page is reused while
+  a reader may need it.
 
 Checked at run time: each page's checksum as it's read, that the head matches the root page, that
 every stored cell is a square of the grid, and that the cells which a step replaces are in the tree

@@ -133,6 +133,10 @@ fn apply(folder: Path, input: Path?, sizes: Sizes) {
   // A refused line is never followed by a commit.
   claim before mesh.Mesh.commit(_, _) { changes.apply_line never failed }
 
+  // It commits only once all of the input has been read, and doesn't succeed without that.
+  claim before mesh.Mesh.commit(_, _) { io.Reader.each_line returned _ }
+  claim if succeeds { mesh.Mesh.commit returned _ }
+
   var lines = io.reader_or_stdin(input)
   var target = mesh.open_to_write(folder, sizes), number = 0
   lines.each_line(line => {

@@ -72,7 +72,7 @@ pub fn open_to_read(path: Path, cache_pages: Int) -> (Pager, Head) {
 pub fn open_to_write(path: Path, cache_pages: Int) -> (Pager, Head) {
   // A writer has its turn before it reads the head, and makes that durable before it changes or
   // cuts off a page that the head counts.
-  claim before read_head(_, _) { io.Folder.lock returned _ }
+  claim before read_head(_, _) { io.Folder.lock(shared: false) returned _ }
   claim before io.File.resize(_, size) {
     io.Folder.save returned _
       or any read_head(_, _) returned saved { size == saved.page_count * page.size }
