@@ -10,6 +10,19 @@
 - **May a quantity be negative?** No: "whole number" is read as 0 or more.
 - **What splits the first cell, which has no neighbor?** Nothing would, so a mesh starts as an even
   grid at a base level that the user chooses, and never merges beyond it.
+- **Must a mesh survive tools that go behind its back?** It doesn't. Two folders that share
+  mesh.pages by a hard link (`cp -al`) destroy each other when they're written to. Moving other
+  files in for the two in a folder, while a writer runs, can destroy both meshes. A writer could
+  refuse a hard-linked file, but then such a backup would stop all writing.
+- **Is a lost or older head damage?** It looks just like a command that was killed before its commit,
+  so it's taken for one. `init` or the next writer then discards the newer pages. The alternative is
+  a `--force` that's needed after a killed `init`, and a second record of the last commit.
+- **Should `apply` check that its input is whole and current?** It doesn't. If what feeds it dies,
+  `set 0 0 12345` may be committed as `set 0 0 12`. If an `adapt` runs during `export | … | apply`,
+  amounts that were meant for the old cells go into the new ones. A closing line, and an option that
+  names the expected commit, would catch these.
+- **Should an `apply` finish a ripple that a kill cut short?** It drops it, so cells may stay split
+  with nothing to require it until the next `adapt`.
 
 ## Rules that must always hold
 1. Cells that touch never differ by more than one level, even after a kill in mid-ripple.
@@ -30,7 +43,8 @@
 - `apply` never splits or merges, and a split doesn't remember where in a cell quantity was added.
   To follow a fine shape, alternate `apply` and `adapt`, as examples/wing.sh does.
 - `apply` holds the writers' turn while it reads its input, so whatever feeds it may read the same
-  mesh, but mustn't write to it.
+  mesh, but mustn't write to it, or both wait for ever.
+- Lines end in LF or CR LF. A lone CR is a space, so it doesn't end a comment.
 - An unfinished ripple is dropped by an `apply`, or by an `adapt` whose threshold no longer calls for
   it. The mesh is valid all the same.
 - If saving the head fails, the message says that the commit may or may not have been saved. The
