@@ -524,6 +524,34 @@ test "running and waiting writers keep to their mesh when its link is pointed el
   })
 }
 
+// With both of a mesh's files, this is `cp -al`.
+fn hard_link(from: Str, to: Str, names: [Text] = ["mesh.head", "mesh.pages"]) {
+  main_host().run_function(() => {
+    io.make_folders("./{to}") catch _ { panic("the disk works") }
+    for name in names {
+      file_details.make_hard_link("./{from}/{name}", "./{to}/{name}") catch _ {
+        panic("the disk works")
+      }
+    }
+  })
+}
+
+fn hard_link_refusal() -> CommandResult {
+  refusal("mesh.pages has another hard link, so writing to it could damage another mesh")
+}
+
+test "writing to a hard-linked copy leaves the original whole" with scenarios {
+  with_tool(() => {
+    _ = output("init a --base-level 1 --max-level 3 --total 400")
+    original = output("export a")
+    hard_link("a", "b")
+    results = List.filled_by(2, _ => run_command("apply b", input: "add 0 0 1"))
+
+    expect output("check a") == "ok\n" and output("export a") == original
+    expect results.all(result => result == hard_link_refusal())
+  })
+}
+
 test "a picture has a square for each cell, shaded by its density" with scenarios {
   with_tool(() => {
     _ = output("init m --base-level 1 --max-level 3")
