@@ -1,5 +1,6 @@
 // The command that drives the engine.
 import cli
+import file_details
 import io
 import system
 import ./adapt { Adapter, Batch }
@@ -79,6 +80,18 @@ claim never uses files except [
   io.File.write_at,
   io.Reader.each_line,
 ]
+
+// The pages may be another mesh's too. So no file is opened to write, or saved, until the command
+// has its turn and has then seen that they have no other name.
+claim before io.Folder.open_to_write { has_pages_to_itself() }
+claim before io.Folder.save { has_pages_to_itself() }
+claim before file_details.metadata_in { io.Folder.lock(shared: false) returned _ }
+
+spec fn has_pages_to_itself() -> Bool {
+  any file_details.metadata_in(_, name) returned found {
+    name == "mesh.pages" and not (found is some(pages) and pages.kind is :file and pages.links > 1)
+  }
+}
 
 fn main() -> u8 { run(Sizes {}) }
 

@@ -552,6 +552,65 @@ test "writing to a hard-linked copy leaves the original whole" with scenarios {
   })
 }
 
+type Write = init | apply | adapt
+
+fn run_write(write: Write, folder: Str) -> CommandResult {
+  match write {
+    :init => run_command("init {folder} --base-level 2 --max-level 3 --total 6400")
+    :apply => run_command("apply {folder}", input: "add 0 0 500")
+    :adapt => run_command("adapt {folder} --threshold 30")
+  }
+}
+
+fn files_of(folder: Str) -> List<List<u8>?> {
+  ["mesh.head", "mesh.pages"].map(name => read_file_bytes("{folder}/{name}"))
+}
+
+test "no writer changes a file while the pages have another link, and all work once it's gone" (
+  history: [Write; 3],
+  write: Write,
+  is_head_linked: Bool,
+) with scenarios {
+  with_tool(() => {
+    for folder in ["a", "calm"] {
+      _ = run_write(:init, folder)
+      for earlier in history { _ = run_write(earlier, folder) }
+    }
+
+    hard_link("a", "b", if is_head_linked { ["mesh.head", "mesh.pages"] } else { ["mesh.pages"] })
+    before = (files_of("a"), files_of("b"))
+    for folder in ["a", "b"] {
+      has_mesh = folder == "a" or is_head_linked
+      no_mesh = refusal("there's no mesh in that folder")
+      expected = if has_mesh or write is :init { hard_link_refusal() } else { no_mesh }
+      expect run_write(write, folder) == expected
+      expect (files_of("a"), files_of("b")) == before
+    }
+
+    for command in ["export DIR", "status DIR", "check DIR", "cell DIR 0 0"] {
+      expect output(command.replace("DIR", "a")) == output(command.replace("DIR", "calm"))
+    }
+
+    main_host().run_function(() => io.remove_tree("b") catch _ { panic("the disk works") })
+    expect run_write(write, "a") == run_write(write, "calm")
+    expect output("export a") == output("export calm")
+  })
+}
+
+test "a writer sees a hard link that was made while it waited for its turn" with scenarios {
+  with_tool(() => {
+    _ = output("init a --base-level 1 --max-level 3 --total 400")
+    running = start_command("apply a")
+    wait(1s)
+    waiting = start_command("apply a", piped_input: "add 0 0 1".bytes)
+    wait(1s)
+    hard_link("a", "b")
+    running.close_input()
+    expect running.wait_for_exit(1m) == 0 and waiting.wait_for_exit(1m) == 1
+    expect waiting.stderr() == hard_link_refusal().stderr
+  })
+}
+
 test "a picture has a square for each cell, shaded by its density" with scenarios {
   with_tool(() => {
     _ = output("init m --base-level 1 --max-level 3")
