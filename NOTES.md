@@ -10,10 +10,6 @@
 - **May a quantity be negative?** No: "whole number" is read as 0 or more.
 - **What splits the first cell, which has no neighbor?** Nothing would, so a mesh starts as an even
   grid at a base level that the user chooses, and never merges beyond it.
-- **Must a mesh survive tools that go behind its back?** It doesn't. Two folders that share
-  mesh.pages by a hard link (`cp -al`) destroy each other when they're written to. Moving other
-  files in for the two in a folder, while a writer runs, can destroy both meshes. A writer could
-  refuse a hard-linked file, but then such a backup would stop all writing.
 - **Is a lost or older head damage?** It looks just like a command that was killed before its commit,
   so it's taken for one. `init` or the next writer then discards the newer pages. The alternative is
   a `--force` that's needed after a killed `init`, and a second record of the last commit.
@@ -33,6 +29,7 @@
    made.
 6. An export shows one whole commit, whatever is being written meanwhile.
 7. A damaged file is reported, and never read as if it were a mesh.
+8. Writing to one folder never damages a mesh in another that was hard-linked to it beforehand.
 
 ## Other rules that a user would notice
 - The threshold is at least 1, since at 0 the remainder of a split would itself be sharp.
@@ -55,7 +52,9 @@
   writer gives that room back before it needs any, and an `apply` of no lines will do.
 - A command keeps to the folder that it opened, even if that's renamed or a link to it is pointed
   elsewhere. The folder may be reached by a symbolic link, but its two files can't be such links.
-- A folder with no mesh.head has no mesh, and `init` overwrites any mesh.pages that's left in it.
+- A folder with no mesh.head has no mesh, and `init` overwrites any mesh.pages that's left in it,
+  unless that has another hard link. `apply` and `adapt` say that there's no mesh in either case.
+- A writer looks for a hard link when it gets its turn. A link to mesh.head alone does no harm.
 - A page from another history is damage too, even if it's well formed: one from a copy of the folder
   that was changed apart, or one that a lost write left in place. It's told by a 32-bit checksum, so
   about one in four billion would pass. Pages from before there were stamps are still read, and get

@@ -33,6 +33,19 @@ Commands that write take turns. The others can run at any time, and see one whol
 The exit code is 1 for a refusal, 2 for a wrong command line, 3 for a damaged mesh and 4 for a file
 that can't be read or written.
 
+### Copying a mesh
+
+Copy the whole folder, byte for byte, while nothing is writing to it. `flock` makes sure of that, by
+taking a turn as a writer does:
+
+    flock air cp -a air backup
+
+Don't copy it with hard links, as `cp -al` does. While mesh.pages has another hard link, `init`,
+`apply` and `adapt` refuse both folders, and the other commands still work. To part the two, copy one
+as above and then remove it.
+
+Linking or swapping a mesh's files under a running writer isn't covered, and can destroy both meshes.
+
 ## When cells split and merge
 
 A cell is **sharp** if its quantity is more than the threshold away from what it would hold at the
@@ -81,6 +94,8 @@ Also proved:
 - A commit saves the head only after a sync of the pages, and writes no page after that sync.
 - `apply` commits only when it has read all of its input, and never after a refused line.
 - A command opens its folder just once, and reaches the mesh's files only through that.
+- No command opens a file to write, or saves the head, until it has its turn and has then seen that
+  mesh.pages has no other hard link.
 - Opening a mesh takes a lock before it reads the head, and a writer's is exclusive. A writer saves
   the head again before it starts its work, or cuts off any page that the head counts.
 
@@ -98,6 +113,7 @@ Only tested:
   mesh, a page from a copy that was changed apart, and a page that a lost write left in place.
 - Commits survive kills, power cuts and disk errors, in simulation, and real kills of the program.
   A command that fills the disk doesn't keep out a smaller one.
+- A hard-linked mesh can be read, and can be written again once the other link is gone.
 - Readers and writers can run at once. They hold their locks to the end, and no page is reused while
   a reader may need it.
 

@@ -65,6 +65,7 @@ claim never uses files except [
   io.Folder.open_to_edit,
   io.Folder.open_to_read,
   io.reader_or_stdin,
+  file_details.metadata_in,
   io.Folder.exists,
   io.Folder.lock,
   io.Folder.open,
@@ -101,6 +102,10 @@ fn run(sizes: Sizes) -> u8 {
     return match e {
       pager.Refusal(:no_mesh) => report(:refused, "there's no mesh in that folder")
       pager.Refusal(:already_exists) => report(:refused, "that folder already has a mesh")
+      pager.Refusal(:hard_linked) => report(
+        :refused,
+        "mesh.pages has another hard link, so writing to it could damage another mesh",
+      )
       BadLine(line) => report(:refused, "line {line.number}: {line.problem.message}")
       changes.Problem(problem) => report(:refused, problem.message)
       pager.Damaged(damage) => report(:damaged, "the mesh is damaged: {damage.what}")

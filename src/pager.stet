@@ -8,11 +8,12 @@
 // writer never waits for: it only tries that lock, to learn whether old pages can be reused.
 import bytes { Bytes }
 import crc
+import file_details
 import io
 import ./page { Link, Node, Number }
 import ./space { Space }
 
-pub type Refusal = no_mesh | already_exists
+pub type Refusal = no_mesh | already_exists | hard_linked
 
 // The files don't hold what the engine wrote.
 pub data Damaged { what: Text }
@@ -48,7 +49,7 @@ fn first_stamp() -> u32 { u32(Random.below(1 << 32)) }
 // There's no mesh in the folder until the first commit.
 pub fn create(path: Path, cache_pages: Int) -> Pager {
   folder = io.Folder.open_or_create(path)
-  turn = folder.lock()
+  turn = take_turn(folder)
   if folder.exists("mesh.head") { fail Refusal.already_exists }
 
   file = folder.open_to_write("mesh.pages")
@@ -81,7 +82,7 @@ pub fn open_to_write(path: Path, cache_pages: Int) -> (Pager, Head) {
   claim if succeeds { io.Folder.save returned _ }
 
   folder = open_folder(() => io.Folder.open_to_edit(path))
-  turn = folder.lock()
+  turn = take_turn(folder)
   file = folder.open_to_write("mesh.pages", create: false)
   SavedHead { head, page_count: counted } = read_head(folder, file)
 
@@ -113,6 +114,15 @@ fn open_folder(open: fn() -> io.Folder fails io.Error) -> io.Folder {
   folder = open() catch io.Error { reason: :missing | :not_folder, .. } { fail Refusal.no_mesh }
   if not folder.exists("mesh.head") { fail Refusal.no_mesh }
   folder
+}
+
+// Waits for any other writer, and then refuses pages that another folder's head may link to. The
+// head itself may be shared, since a save replaces it.
+fn take_turn(folder: io.Folder) -> io.Lock {
+  turn = folder.lock()
+  pages = file_details.metadata_in(folder, "mesh.pages") else return turn
+  if pages.kind is :file and pages.links > 1 { fail Refusal.hard_linked }
+  turn
 }
 
 // Looks at a node, which stays in the tree.

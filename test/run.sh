@@ -19,6 +19,20 @@ for command in 'export m' 'status m' 'cell m 0 0' 'check m' 'adapt m --threshold
   grep -q 'the disk is full' err
 done
 
+# A hard-linked copy stops all writing, until it's replaced as README.md says.
+cp -al m linked
+for command in 'apply m' 'adapt linked --threshold 1' 'init linked --base-level 0 --max-level 0'; do
+  code=0
+  "$PROGRAM" $command < /dev/null 2> err || code=$?
+  test "$code" = 1
+  grep -q 'hard link' err
+done
+
+cp -a linked copy
+rm -r linked
+for folder in m copy m copy; do echo 'add 0 0 1' | "$PROGRAM" apply $folder; done
+for folder in m copy; do test "$("$PROGRAM" check $folder)" = ok; done
+
 # The demo gives small cells at the wing's edge, and large ones far from it.
 sh "$(dirname "$0")/../examples/wing.sh" "$PROGRAM" > /dev/null
 test "$("$PROGRAM" check wing)" = ok
