@@ -611,6 +611,28 @@ test "a writer sees a hard link that was made while it waited for its turn" with
   })
 }
 
+// Sets each cell of m to the quantity that it has now.
+fn lines_from_export() -> Text {
+  output("export m")
+    .lines()[1..]
+    .map(row => row.split(',').list())
+    .map(fields => "set {fields[0]} {fields[1]} {fields[4]}\n")
+    .join("")
+}
+
+test "changes that were made for an older commit are refused" with scenarios {
+  with_tool(() => {
+    _ = output("init m --base-level 2 --max-level 6 --total 1600")
+    _ = output("apply m", input: "add 0 0 900")
+    lines = lines_from_export()
+    _ = output("adapt m --threshold 50")
+
+    expect run_command("apply m --if-commit 2", input: lines)
+      == refusal("the mesh is at commit 3, not 2")
+    expect total_line("m") == "total 2500"
+  })
+}
+
 test "a picture has a square for each cell, shaded by its density" with scenarios {
   with_tool(() => {
     _ = output("init m --base-level 1 --max-level 3")
