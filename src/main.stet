@@ -16,19 +16,26 @@ import ./tree { Sizes }
 
 // Keeps a mesh of nested squares in a folder, and refines it where its values change sharply.
 type Command =
-  | init(folder: cli.File, Init)                 // make a new mesh, as an even grid
-  | apply(folder: cli.File, changes: cli.File?)  // set, add or move quantities, all or nothing
-  | adapt(folder: cli.File, Adapt)               // split sharp cells, and merge calm ones
-  | cell(folder: cli.File, x: Int, y: Int)       // print the cell at a point
-  | export(folder: cli.File, Export)             // print every cell
-  | status(folder: cli.File)                     // print the mesh's levels, size and total
-  | check(folder: cli.File)                      // read the whole mesh, and check its rules
+  | init(folder: cli.File, Init)  // make a new mesh, as an even grid
+  // set, add or move quantities, all or nothing
+  | apply(folder: cli.File, changes: cli.File?, Apply)
+  | adapt(folder: cli.File, Adapt)          // split sharp cells, and merge calm ones
+  | cell(folder: cli.File, x: Int, y: Int)  // print the cell at a point
+  | export(folder: cli.File, Export)        // print every cell
+  | status(folder: cli.File)                // print the mesh's levels, size and total
+  | check(folder: cli.File)                 // read the whole mesh, and check its rules
 
 data Init {
   base_level: Level,    // start with 2^N cells along each side, and never merge these
   max_level: Level,     // let cells get as small as 1/2^N of the side
   total: Quantity = 0,  // share this quantity evenly among the cells
 } where base_level <= max_level, "--base-level is above --max-level"
+
+type CommitNumber = Int where it >= 0
+
+data Apply {
+  if_commit: CommitNumber?,  // refuse unless this is the count of commits in `status`
+}
 
 data Adapt {
   threshold: Threshold,  // a cell is sharp if it's more than this away from a neighbor
@@ -133,7 +140,7 @@ fn perform(command: Command, sizes: Sizes) {
 
   match command {
     :init(folder, options) => init(folder.path(), options, sizes)
-    :apply(folder, input) => apply(folder.path(), input?.path(), sizes)
+    :apply(folder, input, options) => apply(folder.path(), input?.path(), options, sizes)
     :adapt(folder, options) => adapt_fully(folder.path(), options, sizes)
     :cell(folder, x, y) => print_cell(folder.path(), x, y, sizes)
     :export(folder, options) => print_cells(folder.path(), options.format, sizes)
@@ -147,13 +154,23 @@ fn init(folder: Path, options: Init, sizes: Sizes) {
   mesh.create(folder, levels, options.total, sizes)
 }
 
-fn apply(folder: Path, input: Path?, sizes: Sizes) {
+fn apply(folder: Path, input: Path?, options: Apply, sizes: Sizes) {
   // A refused line is never followed by a commit.
   claim before mesh.Mesh.commit(_, _) { changes.apply_line never failed }
 
   // It commits only once all of the input has been read, and doesn't succeed without that.
   claim before mesh.Mesh.commit(_, _) { io.Reader.each_line returned _ }
   claim if succeeds { mesh.Mesh.commit returned _ }
+
+  // What it commits is built on the commit that was asked for. The mesh is opened only once, so
+  // that's in the same turn.
+  claim before mesh.Mesh.commit(_, _) {
+    any mesh.open_to_write(_, _) returned opened {
+      options.if_commit is none or options.if_commit == opened.commit_number()
+    }
+  }
+
+  claim mesh.open_to_write.calls.size <= 1
 
   var lines = io.reader_or_stdin(input)
   var target = mesh.open_to_write(folder, sizes), number = 0

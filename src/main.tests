@@ -633,6 +633,63 @@ test "changes that were made for an older commit are refused" with scenarios {
   })
 }
 
+test "apply goes ahead just if it names the commit that status prints" (
+  history: [Write; 3],
+  is_empty: Bool,
+) with scenarios {
+  with_tool(() => {
+    _ = run_write(:init, "m")
+    for write in history { _ = run_write(write, "m") }
+    input = if is_empty { "" } else { "add 0 0 1" }
+    before = (output("status m"), output("export m"))
+    commits = before.0.lines()[4].trim_prefix("commits ").to_int() else panic("it's a number")
+
+    for other in [0, commits - 1, commits + 1, Int.max_value()] {
+      expect run_command("apply m --if-commit {other}", input: input)
+        == refusal("the mesh is at commit {commits}, not {other}")
+      expect (output("status m"), output("export m")) == before
+    }
+
+    _ = output("apply m --if-commit {commits}", input: input)
+    expect (output("export m") == before.1) == is_empty
+  })
+}
+
+test "--if-commit takes only a whole number" with scenarios {
+  number = each("-1", "1.5", "1e0", "one", "''")
+  with_tool(() => {
+    _ = output("init m --base-level 1 --max-level 3")
+    expect run_command("apply m --if-commit {number}", input: "add 0 0 1").exit_code == 2
+    expect total_line("m") == "total 0"
+  })
+}
+
+test "no other writer comes between --if-commit's check and its commit" with scenarios {
+  other = each("apply m b --if-commit 2", "adapt m --threshold 30 --batch 2")
+  with_tool(() => {
+    write_file("a", "set 0 0 7")
+    write_file("b", "add 0 0 1")
+    _ = output("init m --base-level 2 --max-level 3")
+    _ = output("apply m", input: "set 0 0 40")
+    check_concurrent("apply m a --if-commit 2", other, reads: ["export m", "status m"])
+  })
+}
+
+test "--if-commit is judged when apply gets its turn, and not when it starts" with scenarios {
+  (expected, exit_code, total) = each((1, 1, 40), (2, 0, 41))
+  with_tool(() => {
+    _ = output("init m --base-level 1 --max-level 3")
+    running = start_command("apply m --if-commit 1")
+    wait(1s)
+    waiting = start_command("apply m --if-commit {expected}", piped_input: "add 0 0 1".bytes)
+    wait(1s)
+    running.type_text("set 0 0 40\n")
+    running.close_input()
+    expect running.wait_for_exit(1m) == 0 and waiting.wait_for_exit(1m) == exit_code
+    expect total_line("m") == "total {total}"
+  })
+}
+
 test "a picture has a square for each cell, shaded by its density" with scenarios {
   with_tool(() => {
     _ = output("init m --base-level 1 --max-level 3")
