@@ -13,10 +13,8 @@
 - **Is a lost or older head damage?** It looks just like a command that was killed before its commit,
   so it's taken for one. `init` or the next writer then discards the newer pages. The alternative is
   a `--force` that's needed after a killed `init`, and a second record of the last commit.
-- **Should `apply` check that its input is whole and current?** It doesn't. If what feeds it dies,
-  `set 0 0 12345` may be committed as `set 0 0 12`. If an `adapt` runs during `export | … | apply`,
-  amounts that were meant for the old cells go into the new ones. A closing line, and an option that
-  names the expected commit, would catch these.
+- **Should `apply` check that its input is whole?** It doesn't. If what feeds it dies,
+  `set 0 0 12345` may be committed as `set 0 0 12`. A closing line would catch that.
 - **Should an `apply` finish a ripple that a kill cut short?** It drops it, so cells may stay split
   with nothing to require it until the next `adapt`.
 
@@ -30,6 +28,7 @@
 6. An export shows one whole commit, whatever is being written meanwhile.
 7. A damaged file is reported, and never read as if it were a mesh.
 8. Writing to one folder never damages a mesh in another that was hard-linked to it beforehand.
+9. With `--if-commit N`, the changes go into commit N's cells or nowhere, whatever else is running.
 
 ## Other rules that a user would notice
 - The threshold is at least 1, since at 0 the remainder of a split would itself be sharp.
@@ -39,6 +38,9 @@
 - The total may not go over 2^63 - 1, and no cell may go below 0, at any line of an `apply`.
 - `apply` never splits or merges, and a split doesn't remember where in a cell quantity was added.
   To follow a fine shape, alternate `apply` and `adapt`, as examples/wing.sh does.
+- `--if-commit` is judged before any line is read. An N over 2^63 - 1 is a wrong command line.
+- A commit's number counts only within one history. A copy that was changed apart, a new mesh in the
+  same folder, or a mesh that lost an unreported commit to a power cut, uses the same numbers again.
 - `apply` holds the writers' turn while it reads its input, so whatever feeds it may read the same
   mesh, but mustn't write to it, or both wait for ever.
 - Lines end in LF or CR LF. A lone CR is a space, so it doesn't end a comment.

@@ -33,6 +33,12 @@ Commands that write take turns. The others can run at any time, and see one whol
 The exit code is 1 for a refusal, 2 for a wrong command line, 3 for a damaged mesh and 4 for a file
 that can't be read or written.
 
+### Feeding `apply` safely
+
+`apply --if-commit N` is refused unless N is the `commits` that `status` would print when `apply`
+gets its turn to write. Use it for changes that you work out from an export, and run `status` before
+`export`, so that a commit between the two leads to a refusal.
+
 ### Copying a mesh
 
 Copy the whole folder, byte for byte, while nothing is writing to it. `flock` makes sure of that, by
@@ -93,6 +99,7 @@ Also proved:
 - The curve visits each point once.
 - A commit saves the head only after a sync of the pages, and writes no page after that sync.
 - `apply` commits only when it has read all of its input, and never after a refused line.
+- With `--if-commit N`, `apply` commits only if the mesh was at commit N when it opened it to write.
 - A command opens its folder just once, and reaches the mesh's files only through that.
 - No command opens a file to write, or saves the head, until it has its turn and has then seen that
   mesh.pages has no other hard link.
@@ -113,6 +120,7 @@ Only tested:
   mesh, a page from a copy that was changed apart, and a page that a lost write left in place.
 - Commits survive kills, power cuts and disk errors, in simulation, and real kills of the program.
   A command that fills the disk doesn't keep out a smaller one.
+- `--if-commit` accepts the number that `status` prints, and no writer gets in after that check.
 - A hard-linked mesh can be read, and can be written again once the other link is gone.
 - Readers and writers can run at once. They hold their locks to the end, and no page is reused while
   a reader may need it.

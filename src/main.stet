@@ -56,6 +56,7 @@ table Failure | exit_code: u8 {
 }
 
 data BadLine { number: Int, problem: changes.Problem }
+data WrongCommit { found: CommitNumber, expected: CommitNumber }
 
 // Once a mesh has been made, its cells change only by the steps that are proved to keep it valid.
 claim never uses tree.Tree.replace except [
@@ -113,6 +114,8 @@ fn run(sizes: Sizes) -> u8 {
         :refused,
         "mesh.pages has another hard link, so writing to it could damage another mesh",
       )
+      WrongCommit(wrong) =>
+        report(:refused, "the mesh is at commit {wrong.found}, not {wrong.expected}")
       BadLine(line) => report(:refused, "line {line.number}: {line.problem.message}")
       changes.Problem(problem) => report(:refused, problem.message)
       pager.Damaged(damage) => report(:damaged, "the mesh is damaged: {damage.what}")
@@ -174,6 +177,10 @@ fn apply(folder: Path, input: Path?, options: Apply, sizes: Sizes) {
 
   var lines = io.reader_or_stdin(input)
   var target = mesh.open_to_write(folder, sizes), number = 0
+  if options.if_commit is some(expected) and expected != target.commit_number() {
+    fail WrongCommit { found: target.commit_number(), expected }
+  }
+
   lines.each_line(line => {
     number += 1
     changes.apply_line(edit target, line) catch changes.Problem(problem) {
