@@ -690,6 +690,19 @@ test "--if-commit is judged when apply gets its turn, and not when it starts" wi
   })
 }
 
+const no_end = "the input has no `end` line"
+
+test "with --require-end, a number that was cut short isn't committed" with scenarios {
+  with_tool(() => {
+    _ = output("init m --base-level 1 --max-level 3 --total 400")
+    expect run_command("apply m --require-end", input: "set 4 0 7\nset 0 0 12") == refusal(no_end)
+    expect total_line("m") == "total 400"
+
+    _ = output("apply m --require-end", input: "set 4 0 7\nset 0 0 12345\nend\n")
+    expect output("cell m 0 0") == csv(["0,0,4,1,12345"])
+  })
+}
+
 test "a picture has a square for each cell, shaded by its density" with scenarios {
   with_tool(() => {
     _ = output("init m --base-level 1 --max-level 3")
