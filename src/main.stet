@@ -35,6 +35,7 @@ type CommitNumber = Int where it >= 0
 
 data Apply {
   if_commit: CommitNumber?,  // refuse unless this is the count of commits in `status`
+  require_end: Bool,         // refuse input that has no `end` line
 }
 
 data Adapt {
@@ -164,6 +165,12 @@ fn apply(folder: Path, input: Path?, options: Apply, sizes: Sizes) {
   // It commits only once all of the input has been read, and doesn't succeed without that.
   claim before mesh.Mesh.commit(_, _) { io.Reader.each_line returned _ }
   claim if succeeds { mesh.Mesh.commit returned _ }
+
+  // If it's asked to, it commits only input that was whole enough to have its closing line.
+  claim before mesh.Mesh.commit(_, _) {
+    not options.require_end
+      or any changes.apply_line(_, line) returned _ { line.cut('#').0.trim() == "end".bytes }
+  }
 
   // What it commits is built on the commit that was asked for. The mesh is opened only once, so
   // that's in the same turn.

@@ -703,6 +703,67 @@ test "with --require-end, a number that was cut short isn't committed" with scen
   })
 }
 
+// The lines have every kind of word and number that a cut can fall in.
+const whole_lines: List<Text> = [
+  "set 0 0 12345",
+  "add 4 4 -10 # not the end",
+  " move 4 0 0 4 25\r",
+  "# end",
+  "",
+]
+
+test "with --require-end, input that's cut anywhere before its end changes nothing" (picks: [u8; 3])
+    with scenarios {
+  set_time_limit(120s)
+  body = picks.map(pick => whole_lines[Int(pick) % whole_lines.size] + "\n").join("")
+  input = body + "end # sent\r\n\n"
+  with_tool(() => {
+    for folder in ["m", "calm"] {
+      _ = output("init {folder} --base-level 1 --max-level 3 --total 400")
+    }
+
+    before = (output("status m"), output("export m"))
+    for size in 0..body.size + "end".size {
+      result = run_command("apply m --require-end", input: input[..size])
+      expect result.exit_code == 1 and result.stderr.ends_with("{no_end}\n")
+    }
+
+    expect (output("status m"), output("export m")) == before
+    _ = output("apply calm", input: body)
+    for size in body.size + "end".size..=input.size {
+      copy_mesh("m", "whole")
+      _ = output("apply whole --require-end", input: input[..size])
+      expect output("export whole") == output("export calm")
+    }
+  })
+}
+
+test "only blank lines and comments may follow end" with scenarios {
+  command = each("apply m", "apply m --require-end")
+  line = each("add 0 4 1", "end", " end # again", "nonsense")
+  with_tool(() => {
+    _ = output("init m --base-level 1 --max-level 3")
+    closed = "add 0 4 1\n\t end#sent\n \n# bye\n"
+    expect run_command(command, input: closed + line)
+      == refusal("line 5: only blank lines and comments may follow `end`")
+    expect total_line("m") == "total 0"
+
+    _ = output(command, input: closed)
+    expect total_line("m") == "total 1"
+  })
+}
+
+test "a bad line keeps its number, and a missing end is added if it's the last" with scenarios {
+  line = each("end 1", "ended", "END", "set 0 0")
+  bad_line = "line 1: {changes.Problem.malformed.message}"
+  with_tool(() => {
+    _ = output("init m --base-level 1 --max-level 3")
+    expect run_command("apply m", input: line) == refusal(bad_line)
+    expect run_command("apply m --require-end", input: "{line}\nend") == refusal(bad_line)
+    expect run_command("apply m --require-end", input: line) == refusal("{bad_line}; {no_end}")
+  })
+}
+
 test "a picture has a square for each cell, shaded by its density" with scenarios {
   with_tool(() => {
     _ = output("init m --base-level 1 --max-level 3")
