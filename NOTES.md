@@ -13,8 +13,6 @@
 - **Is a lost or older head damage?** It looks just like a command that was killed before its commit,
   so it's taken for one. `init` or the next writer then discards the newer pages. The alternative is
   a `--force` that's needed after a killed `init`, and a second record of the last commit.
-- **Should `apply` check that its input is whole?** It doesn't. If what feeds it dies,
-  `set 0 0 12345` may be committed as `set 0 0 12`. A closing line would catch that.
 - **Should an `apply` finish a ripple that a kill cut short?** It drops it, so cells may stay split
   with nothing to require it until the next `adapt`.
 
@@ -29,6 +27,7 @@
 7. A damaged file is reported, and never read as if it were a mesh.
 8. Writing to one folder never damages a mesh in another that was hard-linked to it beforehand.
 9. With `--if-commit N`, the changes go into commit N's cells or nowhere, whatever else is running.
+10. With `--require-end`, input that's cut anywhere before its `end` changes nothing.
 
 ## Other rules that a user would notice
 - The threshold is at least 1, since at 0 the remainder of a split would itself be sharp.
@@ -41,6 +40,9 @@
 - `--if-commit` is judged before any line is read. An N over 2^63 - 1 is a wrong command line.
 - A commit's number counts only within one history. A copy that was changed apart, a new mesh in the
   same folder, or a mesh that lost an unreported commit to a power cut, uses the same numbers again.
+- `apply` reports the first bad line. With `--require-end`, if that's the last line and no `end` came
+  before it, the message also says that there's no `end` line, since a cut may have spoiled it.
+- `end` doesn't stop the reading. `apply` commits when its input closes.
 - `apply` holds the writers' turn while it reads its input, so whatever feeds it may read the same
   mesh, but mustn't write to it, or both wait for ever.
 - Lines end in LF or CR LF. A lone CR is a space, so it doesn't end a comment.

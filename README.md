@@ -22,7 +22,7 @@ differ by more than one level. The mesh lives in a folder, and needn't fit in me
 | Command | What it does |
 |-|-|
 | `init` | Makes an even grid at the base level. Level 0 is the whole area, and each level halves the side, down to at most 31. Coordinates count cells of the max level, from 0. |
-| `apply` | Reads changes from a file or standard input, and commits all of them or none. A line is `set X Y N`, `add X Y N` (N may be negative) or `move X Y TO_X TO_Y N`, and acts on the cell that covers the point. `#` begins a comment. |
+| `apply` | Reads changes from a file or standard input, and commits all of them or none. A line is `set X Y N`, `add X Y N` (N may be negative) or `move X Y TO_X TO_Y N`, and acts on the cell that covers the point. `#` begins a comment, and the input may close with a line `end`. |
 | `adapt` | Splits until every sharp cell is at the max level, and then merges all that it can. It commits every `--batch` steps (64 by default), even in the middle of a ripple. If it's killed, run it again, and it ends with the same mesh. |
 | `cell`, `export` | Print one cell or all of them, as `x,y,side,level,quantity`, in the order of the curve. |
 | `status` | Prints the levels, the number of cells, the total, and any ripple that's unfinished. |
@@ -38,6 +38,10 @@ that can't be read or written.
 `apply --if-commit N` is refused unless N is the `commits` that `status` would print when `apply`
 gets its turn to write. Use it for changes that you work out from an export, and run `status` before
 `export`, so that a commit between the two leads to a refusal.
+
+`apply --require-end` refuses input that has no `end` line, so nothing is committed if the feeder
+dies partway. Have the feeder print `end` only once all of its work has succeeded. With or without
+the option, only blank lines and comments may follow `end`.
 
 ### Copying a mesh
 
@@ -99,6 +103,8 @@ Also proved:
 - The curve visits each point once.
 - A commit saves the head only after a sync of the pages, and writes no page after that sync.
 - `apply` commits only when it has read all of its input, and never after a refused line.
+- With `--require-end`, `apply` commits only if it was given a line that's `end`, apart from spaces
+  and a comment.
 - With `--if-commit N`, `apply` commits only if the mesh was at commit N when it opened it to write.
 - A command opens its folder just once, and reaches the mesh's files only through that.
 - No command opens a file to write, or saves the head, until it has its turn and has then seen that
@@ -113,7 +119,8 @@ Only tested:
   with a slow model down to level 31. With stops, that's down to level 4, and the cover, the total
   and the size rule are checked after each commit.
 - `apply` parses its lines correctly, and gives the right reason for a refusal. It's compared with
-  the model too.
+  the model too. Input that's cut at any byte before its `end` is refused with `--require-end`, and
+  so is any change after `end`.
 - `check` finds a gap, a wrong total or a steep step. It doesn't find neighbors in the way that
   `adapt` does, and the points that it looks at are proved to reach every larger neighbor.
 - Damage to the head or to a page in use is reported: a changed byte, a cut file, a head from another

@@ -11,17 +11,24 @@ type Change =
 
 pub table Problem | message: Str {
   malformed       | "expected `set X Y N`, `add X Y N` or `move X Y X Y N`"
+  after_end       | "only blank lines and comments may follow `end`"
   outside         | "the point is outside the mesh"
   negative        | "the amount is negative"
   not_enough      | "the cell doesn't hold that much"
   too_much        | "the total would be over 9223372036854775807"
 }
 
-// A blank line does nothing, and a # begins a comment.
-pub fn apply_line(edit target: Mesh, line: [u8]) {
-  words = line.cut('#').0.words().list()
-  if words.is_empty() { return }
-  apply(edit target, parse(words))
+// A blank line does nothing, a # begins a comment, and `end` closes the input.
+pub fn apply_line(edit target: Mesh, line: [u8], edit has_ended: Bool) {
+  text = line.cut('#').0.trim()
+  if text.is_empty() { return }
+  if has_ended { fail Problem.after_end }
+
+  if text == "end".bytes {
+    has_ended = true
+  } else {
+    apply(edit target, parse(text.words().list()))
+  }
 }
 
 fn parse(words: [[u8]]) -> Change {

@@ -56,8 +56,12 @@ table Failure | exit_code: u8 {
   file_error  | 4
 }
 
-data BadLine { number: Int, problem: changes.Problem }
+// `is_cut` means that the input stops at this line, without the `end` that it needs.
+data BadLine { number: Int, problem: changes.Problem, is_cut: Bool }
+data NoEnd {}
 data WrongCommit { found: CommitNumber, expected: CommitNumber }
+
+const no_end = "the input has no `end` line"
 
 // Once a mesh has been made, its cells change only by the steps that are proved to keep it valid.
 claim never uses tree.Tree.replace except [
@@ -88,7 +92,8 @@ claim never uses files except [
   io.File.sync,
   io.File.unlock,
   io.File.write_at,
-  io.Reader.each_line,
+  io.Reader.fill,
+  io.Reader.read_line,
 ]
 
 // The pages may be another mesh's too. So no file is opened to write, or saved, until the command
@@ -117,7 +122,11 @@ fn run(sizes: Sizes) -> u8 {
       )
       WrongCommit(wrong) =>
         report(:refused, "the mesh is at commit {wrong.found}, not {wrong.expected}")
-      BadLine(line) => report(:refused, "line {line.number}: {line.problem.message}")
+      BadLine(line) => {
+        message = "line {line.number}: {line.problem.message}"
+        report(:refused, if line.is_cut { "{message}; {no_end}" } else { message })
+      }
+      NoEnd(_) => report(:refused, no_end)
       changes.Problem(problem) => report(:refused, problem.message)
       pager.Damaged(damage) => report(:damaged, "the mesh is damaged: {damage.what}")
       pager.InDoubt(doubt) =>
@@ -163,7 +172,7 @@ fn apply(folder: Path, input: Path?, options: Apply, sizes: Sizes) {
   claim before mesh.Mesh.commit(_, _) { changes.apply_line never failed }
 
   // It commits only once all of the input has been read, and doesn't succeed without that.
-  claim before mesh.Mesh.commit(_, _) { io.Reader.each_line returned _ }
+  claim before mesh.Mesh.commit(_, _) { last io.Reader.read_line returned none }
   claim if succeeds { mesh.Mesh.commit returned _ }
 
   // If it's asked to, it commits only input that was whole enough to have its closing line.
@@ -183,18 +192,21 @@ fn apply(folder: Path, input: Path?, options: Apply, sizes: Sizes) {
   claim mesh.open_to_write.calls.size <= 1
 
   var lines = io.reader_or_stdin(input)
-  var target = mesh.open_to_write(folder, sizes), number = 0
+  var target = mesh.open_to_write(folder, sizes)
   if options.if_commit is some(expected) and expected != target.commit_number() {
     fail WrongCommit { found: target.commit_number(), expected }
   }
 
-  lines.each_line(line => {
+  var number = 0, has_ended = false
+  while lines.read_line() is some(line) {
     number += 1
-    changes.apply_line(edit target, line) catch changes.Problem(problem) {
-      fail BadLine { number, problem }
+    changes.apply_line(edit target, line, edit has_ended) catch changes.Problem(problem) {
+      is_cut = options.require_end and not has_ended and lines.fill(1) == 0
+      fail BadLine { number, problem, is_cut }
     }
-  })
+  }
 
+  if options.require_end and not has_ended { fail NoEnd {} }
   target.commit()
 }
 

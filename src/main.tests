@@ -690,12 +690,11 @@ test "--if-commit is judged when apply gets its turn, and not when it starts" wi
   })
 }
 
-const no_end = "the input has no `end` line"
-
 test "with --require-end, a number that was cut short isn't committed" with scenarios {
   with_tool(() => {
     _ = output("init m --base-level 1 --max-level 3 --total 400")
-    expect run_command("apply m --require-end", input: "set 4 0 7\nset 0 0 12") == refusal(no_end)
+    expect run_command("apply m --require-end", input: "set 4 0 7\nset 0 0 12")
+      == refusal("the input has no `end` line")
     expect total_line("m") == "total 400"
 
     _ = output("apply m --require-end", input: "set 4 0 7\nset 0 0 12345\nend\n")
