@@ -763,6 +763,18 @@ test "a bad line keeps its number, and a missing end is added if it's the last" 
   })
 }
 
+fn cr_refusal(line_number: Int) -> CommandResult {
+  refusal("line {line_number}: there's text after a CR, but lines have to end in LF or CR LF")
+}
+
+test "a file with CR line endings is refused" with scenarios {
+  with_tool(() => {
+    _ = output("init m --base-level 1 --max-level 3")
+    expect run_command("apply m", input: "# note\rset 0 0 5\r") == cr_refusal(1)
+    expect total_line("m") == "total 0"
+  })
+}
+
 test "a picture has a square for each cell, shaded by its density" with scenarios {
   with_tool(() => {
     _ = output("init m --base-level 1 --max-level 3")
