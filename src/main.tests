@@ -775,6 +775,56 @@ test "a file with CR line endings is refused" with scenarios {
   })
 }
 
+table Piece | text: Str         | is_blank: Bool {
+  change    | "add 0 0 1"       | false
+  commented | "add 0 0 1 # one" | false
+  comment   | "# note"          | false
+  spaces    | " \t"             | true
+  empty     | ""                | true
+}
+
+table Ending | text: Str {
+  lf         | "\n"
+  cr_lf      | "\r\n"
+  cr         | "\r"
+}
+
+// The first line in which there's something after a CR.
+fn first_line_with_inner_cr(pieces: [(Piece, Ending)]) -> Int? {
+  var number = 1, is_after_cr = false
+  for (piece, ending) in pieces {
+    if is_after_cr and not piece.is_blank { return number }
+    is_after_cr = ending is :cr
+    if not is_after_cr { number += 1 }
+  }
+
+  none
+}
+
+test "however its lines end, apply makes every change or names the line with the CR" (
+  pieces: List<(Piece, Ending)>,
+) with scenarios {
+  input = pieces.map(((piece, ending)) => "{piece.text}{ending.text}").join("")
+  with_tool(() => {
+    _ = output("init m --base-level 1 --max-level 3")
+    if first_line_with_inner_cr(pieces) is some(number) {
+      expect run_command("apply m", input: input) == cr_refusal(number)
+      expect total_line("m") == "total 0"
+    } else {
+      _ = output("apply m", input: input)
+      expect total_line("m") == "total {input.count("add")}"
+    }
+  })
+}
+
+test "a CR can't stand for a space, or hide a change behind end" with scenarios {
+  input = each("\nset 0\r0 5", "\nend # sent\rset 0 0 5", "end\n# bye\rset 0 0 5\r\n")
+  with_tool(() => {
+    _ = output("init m --base-level 1 --max-level 3")
+    expect run_command("apply m", input: input) == cr_refusal(2)
+  })
+}
+
 test "a picture has a square for each cell, shaded by its density" with scenarios {
   with_tool(() => {
     _ = output("init m --base-level 1 --max-level 3")
