@@ -45,7 +45,7 @@
 - `end` doesn't stop the reading. `apply` commits when its input closes.
 - `apply` holds the writers' turn while it reads its input, so whatever feeds it may read the same
   mesh, but mustn't write to it, or both wait for ever.
-- Lines end in LF or CR LF. A lone CR is a space, so it doesn't end a comment.
+- Blank space in a line is spaces, tabs, form feeds and CRs.
 - An unfinished ripple is dropped by an `apply`, or by an `adapt` whose threshold no longer calls for
   it. The mesh is valid all the same.
 - If saving the head fails, the message says that the commit may or may not have been saved. The

@@ -43,6 +43,9 @@ gets its turn to write. Use it for changes that you work out from an export, and
 dies partway. Have the feeder print `end` only once all of its work has succeeded. With or without
 the option, only blank lines and comments may follow `end`.
 
+Lines end in LF or CR LF, and the last needs no ending. A line is refused if a CR in it has anything
+but blank space after it, even in a comment.
+
 ### Copying a mesh
 
 Copy the whole folder, byte for byte, while nothing is writing to it. `flock` makes sure of that, by
@@ -120,7 +123,7 @@ Only tested:
   and the size rule are checked after each commit.
 - `apply` parses its lines correctly, and gives the right reason for a refusal. It's compared with
   the model too. Input that's cut at any byte before its `end` is refused with `--require-end`, and
-  so is any change after `end`.
+  so is any change after `end`. No mix of line endings hides a change.
 - `check` finds a gap, a wrong total or a steep step. It doesn't find neighbors in the way that
   `adapt` does, and the points that it looks at are proved to reach every larger neighbor.
 - Damage to the head or to a page in use is reported: a changed byte, a cut file, a head from another

@@ -11,6 +11,7 @@ type Change =
 
 pub table Problem | message: Str {
   malformed       | "expected `set X Y N`, `add X Y N` or `move X Y X Y N`"
+  inner_cr        | "there's text after a CR, but lines have to end in LF or CR LF"
   after_end       | "only blank lines and comments may follow `end`"
   outside         | "the point is outside the mesh"
   negative        | "the amount is negative"
@@ -20,6 +21,8 @@ pub table Problem | message: Str {
 
 // A blank line does nothing, a # begins a comment, and `end` closes the input.
 pub fn apply_line(edit target: Mesh, line: [u8], edit has_ended: Bool) {
+  if line.trim_end().has('\r') { fail Problem.inner_cr }
+
   text = line.cut('#').0.trim()
   if text.is_empty() { return }
   if has_ended { fail Problem.after_end }

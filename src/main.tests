@@ -825,6 +825,22 @@ test "a CR can't stand for a space, or hide a change behind end" with scenarios 
   })
 }
 
+test "the options, end and line endings work together" with scenarios {
+  with_tool(() => {
+    _ = output("init m --base-level 1 --max-level 3 --total 400")
+    expect run_command("apply m --require-end", input: "set 4 0 7\nset 0 0 12") == refusal(no_end)
+    sent = "set 0 0 12345\r\n  end # all sent\r\n\n# bye\n"
+    expect output("apply m --require-end --if-commit 1", input: sent) == ""
+    expect run_command("apply m --if-commit 1", input: "set 4 0 9\n")
+      == refusal("the mesh is at commit 2, not 1")
+    expect run_command("apply m", input: "# note\rset 0 0 5\r") == cr_refusal(1)
+    expect run_command("apply m", input: "add 0 4 1\nend\nadd 0 4 1\n")
+      == refusal("line 3: {changes.Problem.after_end.message}")
+    expect output("apply m --if-commit 2", input: "add 4 4 5") == ""
+    expect output("status m") == "width 8\nlevels 1 to 3\ncells 4\ntotal 12650\ncommits 3\n"
+  })
+}
+
 test "a picture has a square for each cell, shaded by its density" with scenarios {
   with_tool(() => {
     _ = output("init m --base-level 1 --max-level 3")
