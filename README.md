@@ -41,7 +41,7 @@ gets its turn to write. Use it for changes that you work out from an export, and
 
 `apply --require-end` refuses input that has no `end` line, so nothing is committed if the feeder
 dies partway. Have the feeder print `end` only once all of its work has succeeded. With or without
-the option, only blank lines and comments may follow `end`.
+the option, only blank lines and comments may follow `end`. examples/wing.sh uses both options.
 
 Lines end in LF or CR LF, and the last needs no ending. A line is refused if a CR in it has anything
 but blank space after it, even in a comment.

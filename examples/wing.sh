@@ -5,9 +5,9 @@ set -eu
 mesh=$1
 
 # Turns an export into changes that set each cell from the field at its center. The field is a thin,
-# tilted wing with a boundary layer, and three vortices in its wake.
+# tilted wing with a boundary layer, and three vortices in its wake. An `end` is passed on.
 sample() {
-  awk -F, 'NR > 1 {
+  awk -F, '$0 == "end" { print; next } NR > 1 {
     x = ($1 + $3 / 2) / 1024; y = ($2 + $3 / 2) / 1024
     along = (x - 0.32) * 0.9 + (y - 0.45) * 0.436
     across = (y - 0.45) * 0.9 - (x - 0.32) * 0.436 + 0.03 - along ^ 2
@@ -23,7 +23,10 @@ sample() {
 
 "$mesh" init wing --base-level 4 --max-level 10
 for round in 1 2 3 4 5; do
-  "$mesh" export wing | sample | "$mesh" apply wing
+  # The count is read before the export, and `end` is sent only if the export finishes.
+  commits=$("$mesh" status wing | sed -n 's/^commits //p')
+  { "$mesh" export wing && echo end; } | sample |
+    "$mesh" apply wing --if-commit "$commits" --require-end
   "$mesh" adapt wing --threshold 4000 > /dev/null
 done
 

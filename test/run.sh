@@ -39,3 +39,24 @@ test "$("$PROGRAM" check wing)" = ok
 "$PROGRAM" cell wing 1000 10 | grep -q '^960,0,64,4,'
 "$PROGRAM" cell wing 200 373 | grep -q '^[0-9]*,[0-9]*,[12],'
 grep -q '</svg>' wing.svg
+
+# The demo stops, and changes no cell, if its export is cut short or another writer comes after it.
+demo_with_export() {
+  rm -r wing
+  cat > wrapper <<END
+#!/bin/sh
+if [ "\$1" = export ]; then $1; else "\$PROGRAM" "\$@"; fi
+END
+  chmod +x wrapper
+  code=0
+  sh "$(dirname "$0")/../examples/wing.sh" ./wrapper 2> err || code=$?
+  test "$code" = 1
+}
+
+demo_with_export '"$PROGRAM" export wing > rows; head -n 100 rows; exit 4'
+grep -q 'no `end` line' err
+"$PROGRAM" status wing | grep -qx 'total 0'
+
+demo_with_export 'echo add 0 0 1 | "$PROGRAM" apply wing; "$PROGRAM" export wing'
+grep -q 'at commit 2, not 1' err
+"$PROGRAM" status wing | grep -qx 'total 1'
