@@ -1,20 +1,7 @@
 # Notes
 
 ## Open questions about the spec
-- **Do cells that meet only at a corner touch?** Here they do, which is the stricter reading.
-- **What is a sharp difference between cells of different sizes?** A quantity is an amount, so a
-  split shares it out. Neighbors are therefore compared by density, over the area of the cell that
-  might be split, and the rounding of a split doesn't count. README.md has the exact rule.
-- **How does quantity get in, if the total is conserved?** The user may set or add it, and the
-  total then changes by just that much. Nothing that the engine does by itself changes it.
-- **May a quantity be negative?** No: "whole number" is read as 0 or more.
-- **What splits the first cell, which has no neighbor?** Nothing would, so a mesh starts as an even
-  grid at a base level that the user chooses, and never merges beyond it.
-- **Is a lost or older head damage?** It looks just like a command that was killed before its commit,
-  so it's taken for one. `init` or the next writer then discards the newer pages. The alternative is
-  a `--force` that's needed after a killed `init`, and a second record of the last commit.
-- **Should an `apply` finish a ripple that a kill cut short?** It drops it, so cells may stay split
-  with nothing to require it until the next `adapt`.
+None.
 
 ## Rules that must always hold
 1. Cells that touch never differ by more than one level, even after a kill in mid-ripple.
@@ -30,6 +17,11 @@
 10. With `--require-end`, input that's cut anywhere before its `end` changes nothing.
 
 ## Other rules that a user would notice
+- Cells that meet only at a corner touch.
+- A quantity is an amount, 0 or more, so a split shares it out. Neighbors are compared by density,
+  over the area of the cell that might be split, and the rounding of a split doesn't count.
+- Only the user changes the total, by `set` or `add`, and by just that much.
+- A mesh starts as an even grid at a base level that the user chooses, and never merges beyond it.
 - The threshold is at least 1, since at 0 the remainder of a split would itself be sharp.
 - A split's remainder goes to its first quarters on the curve.
 - Sharp cells are split in the order of the curve. So where two equal cells differ by only 1 to 3
@@ -46,8 +38,9 @@
 - `apply` holds the writers' turn while it reads its input, so whatever feeds it may read the same
   mesh, but mustn't write to it, or both wait for ever.
 - Blank space in a line is spaces, tabs, form feeds and CRs.
-- An unfinished ripple is dropped by an `apply`, or by an `adapt` whose threshold no longer calls for
-  it. The mesh is valid all the same.
+- An `apply` that commits drops an unfinished ripple, even if it has no lines. A refused one leaves
+  it. An `adapt` drops it if its threshold no longer calls for it. The mesh is valid all the same,
+  but cells may stay split with nothing to require it until the next `adapt`.
 - If saving the head fails, the message says that the commit may or may not have been saved. The
   count of commits in `status` tells which.
 - While any reader is open, old pages aren't reused, so the file grows with each commit. Free pages
@@ -56,6 +49,8 @@
   writer gives that room back before it needs any, and an `apply` of no lines will do.
 - A command keeps to the folder that it opened, even if that's renamed or a link to it is pointed
   elsewhere. The folder may be reached by a symbolic link, but its two files can't be such links.
+- A lost or older head is taken for an unfinished command, and not for damage. `init` or the next
+  writer then discards the newer pages.
 - A folder with no mesh.head has no mesh, and `init` overwrites any mesh.pages that's left in it,
   unless that has another hard link. `apply` and `adapt` say that there's no mesh in either case.
 - A writer looks for a hard link when it gets its turn. A link to mesh.head alone does no harm.
@@ -63,8 +58,8 @@
   that was changed apart, or one that a lost write left in place. It's told by a 32-bit checksum, so
   about one in four billion would pass. Pages from before there were stamps are still read, and get
   this protection when they're next written.
-- A build from before there were stamps says "the head is corrupt" of a mesh that this one has opened
-  to write.
+- Old meshes stay readable, and old builds needn't read new ones. A build from before there were
+  stamps says "the head is corrupt" of a mesh that this one has opened to write.
 - Every command checks the head and the root page, and then only the pages that it needs. `check`
   and `export` read all that are in use. An older head whose pages are all intact is read as that
   older mesh.

@@ -436,14 +436,38 @@ test "whichever sync fails, what the next adapt commits survives a power cut" wi
   })
 }
 
+fn cut_ripple_short() {
+  prepare_ripple("m")
+  set_disk_fault(:error_after(6))
+  expect run_command("adapt m --threshold 999 --batch 1").exit_code == 4
+  set_disk_fault(:ok)
+}
+
 test "a ripple that was cut short shows in status" with scenarios {
   with_tool(() => {
-    prepare_ripple("m")
-    set_disk_fault(:error_after(6))
-    expect run_command("adapt m --threshold 999 --batch 1").exit_code == 4
-    set_disk_fault(:ok)
+    cut_ripple_short()
     expect output("status m").ends_with("unfinished ripple from 2 2\n")
     expect output("check m") == "ok\n"
+  })
+}
+
+test "an apply that commits drops an unfinished ripple, and a refused one leaves it"
+    with scenarios {
+  with_tool(() => {
+    cut_ripple_short()
+    unfinished = output("status m")
+    for (command, input) in [
+      ("apply m", "add 0 0 1\nnonsense"),
+      ("apply m", "add 0 0 1\nend\nend"),
+      ("apply m --require-end", "add 0 0 1"),
+      ("apply m --if-commit 1", "add 0 0 1"),
+    ] {
+      expect run_command(command, input: input).exit_code == 1
+      expect output("status m") == unfinished
+    }
+
+    _ = output("apply m", input: each("", "add 0 0 1"))
+    expect unfinished.contains("unfinished") and not output("status m").contains("unfinished")
   })
 }
 
