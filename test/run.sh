@@ -40,12 +40,12 @@ test "$("$PROGRAM" check wing)" = ok
 "$PROGRAM" cell wing 200 373 | grep -q '^[0-9]*,[0-9]*,[12],'
 grep -q '</svg>' wing.svg
 
-# The demo stops, and changes no cell, if its export is cut short or another writer comes after it.
-demo_with_export() {
+# Runs the demo with the command $1 replaced by the shell line $2. It has to be refused.
+spoil_demo() {
   rm -r wing
   cat > wrapper <<END
 #!/bin/sh
-if [ "\$1" = export ]; then $1; else "\$PROGRAM" "\$@"; fi
+if [ "\$1" = $1 ]; then $2; else "\$PROGRAM" "\$@"; fi
 END
   chmod +x wrapper
   code=0
@@ -53,10 +53,11 @@ END
   test "$code" = 1
 }
 
-demo_with_export '"$PROGRAM" export wing > rows; head -n 100 rows; exit 4'
+# It changes no cell if its export is cut short, or if another writer commits after its status.
+spoil_demo export '"$PROGRAM" export wing > rows; head -n 100 rows; exit 4'
 grep -q 'no `end` line' err
 "$PROGRAM" status wing | grep -qx 'total 0'
 
-demo_with_export 'echo add 0 0 1 | "$PROGRAM" apply wing; "$PROGRAM" export wing'
+spoil_demo status '"$PROGRAM" status wing; echo add 0 0 1 | "$PROGRAM" apply wing'
 grep -q 'at commit 2, not 1' err
 "$PROGRAM" status wing | grep -qx 'total 1'
