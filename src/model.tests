@@ -131,3 +131,24 @@ fn Model.merge_first(edit self, threshold: Int) -> Bool {
 
   false
 }
+
+// A line `box X Y W H D`.
+pub data Patch { x: Int, y: Int, width: Int, height: Int, density: Int }
+
+pub fn field_sum(patches: [Patch], square: Square) -> Int {
+  patches.sum(patch => {
+    width = min(patch.x + patch.width, square.x + square.side) - max(patch.x, square.x)
+    height = min(patch.y + patch.height, square.y + square.side) - max(patch.y, square.y)
+    if width > 0 and height > 0 { width * height * patch.density } else { 0 }
+  })
+}
+
+// It may be a point, a line or a large box, and holds at most `most` in all.
+pub fn random_patch(edit rng: random.Rng, area_width: Int, most: Int) -> Patch {
+  (x, y) = random_point(edit rng, area_width)
+  width = [1, area_width - x, 1 + rng.below(area_width - x)][rng.below(3)]
+  height = [1, area_width - y, 1 + rng.below(area_width - y)][rng.below(3)]
+  densest = most / (width * height)
+  density = if densest == 0 or rng.below(2) == 0 { densest } else { rng.below(densest) }
+  Patch { x, y, width, height, density }
+}
