@@ -19,19 +19,22 @@ pub table Problem | message: Str {
   too_much        | "the total would be over 9223372036854775807"
 }
 
-// A blank line does nothing, a # begins a comment, and `end` closes the input.
 pub fn apply_line(edit target: Mesh, line: [u8], edit has_ended: Bool) {
+  if content_of(line, edit has_ended) is some(text) {
+    apply(edit target, parse(text.words().list()))
+  }
+}
+
+// A blank line has none, a # begins a comment, and `end` closes the input.
+fn content_of(line: [u8], edit has_ended: Bool) -> [u8]? {
   if line.trim_end().has('\r') { fail Problem.inner_cr }
 
   text = line.cut('#').0.trim()
-  if text.is_empty() { return }
+  if text.is_empty() { return none }
   if has_ended { fail Problem.after_end }
 
-  if text == "end".bytes {
-    has_ended = true
-  } else {
-    apply(edit target, parse(text.words().list()))
-  }
+  has_ended = text == "end".bytes
+  if has_ended { none } else { text }
 }
 
 fn parse(words: [[u8]]) -> Change {

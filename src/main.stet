@@ -193,21 +193,36 @@ fn apply(folder: Path, input: Path?, options: Apply, sizes: Sizes) {
 
   var lines = io.reader_or_stdin(input)
   var target = mesh.open_to_write(folder, sizes)
-  if options.if_commit is some(expected) and expected != target.commit_number() {
+  check_commit(target, options.if_commit)
+  read_lines(edit lines, options.require_end, (line, edit has_ended) => {
+    changes.apply_line(edit target, line, edit has_ended)
+  })
+
+  target.commit()
+}
+
+fn check_commit(target: mesh.Mesh, if_commit: CommitNumber?) {
+  if if_commit is some(expected) and expected != target.commit_number() {
     fail WrongCommit { found: target.commit_number(), expected }
   }
+}
 
+// Passes each line to `handle`, which sets its Bool once it has seen `end`.
+fn read_lines<E>(
+  edit lines: io.Reader,
+  require_end: Bool,
+  handle: fn([u8], edit Bool) fails changes.Problem | E,
+) {
   var number = 0, has_ended = false
   while lines.read_line() is some(line) {
     number += 1
-    changes.apply_line(edit target, line, edit has_ended) catch changes.Problem(problem) {
-      is_cut = options.require_end and not has_ended and lines.fill(1) == 0
+    handle(line, edit has_ended) catch changes.Problem(problem) {
+      is_cut = require_end and not has_ended and lines.fill(1) == 0
       fail BadLine { number, problem, is_cut }
     }
   }
 
-  if options.require_end and not has_ended { fail NoEnd {} }
-  target.commit()
+  if require_end and not has_ended { fail NoEnd {} }
 }
 
 fn adapt_fully(folder: Path, options: Adapt, sizes: Sizes) {
