@@ -1,5 +1,7 @@
 // The changes that a user makes to quantities, one to a line. Each names a cell by any point in it.
-import ./cell { Cell, Quantity, is_in_area }
+// The boxes of a field are read here too.
+import ./cell { Cell, Quantity, Side, is_in_area }
+import ./field { Box, Boxes }
 import ./mesh { Mesh }
 
 data Point { x: Int, y: Int }
@@ -11,6 +13,9 @@ type Change =
 
 pub table Problem | message: Str {
   malformed       | "expected `set X Y N`, `add X Y N` or `move X Y X Y N`"
+  not_a_box       | "expected `box X Y W H D`"
+  empty_box       | "the box's width or height is below 1"
+  box_outside     | "some of the box is outside the mesh"
   inner_cr        | "there's text after a CR, but lines have to end in LF or CR LF"
   after_end       | "only blank lines and comments may follow `end`"
   outside         | "the point is outside the mesh"
@@ -23,6 +28,23 @@ pub fn apply_line(edit target: Mesh, line: [u8], edit has_ended: Bool) {
   if content_of(line, edit has_ended) is some(text) {
     apply(edit target, parse(text.words().list()))
   }
+}
+
+// `width` is the mesh's.
+pub fn add_box_line(edit boxes: Boxes, width: Side, line: [u8], edit has_ended: Bool) {
+  text = content_of(line, edit has_ended) else return
+  words = text.words().list()
+  if words[0] != "box".bytes { fail Problem.not_a_box }
+
+  numbers = words[1..].map(word => word.to_int() else fail Problem.not_a_box)
+  [x, y, w, h, density] = numbers[..] else fail Problem.not_a_box
+  if not boxes.add(box_of(x, y, w, h, density, width)) { fail Problem.too_much }
+}
+
+fn box_of(x: Int, y: Int, w: Int, h: Int, density: Int, width: Side) -> Box {
+  if w < 1 or h < 1 { fail Problem.empty_box }
+  if not (0 <= x <= width - w and 0 <= y <= width - h) { fail Problem.box_outside }
+  Box { left: x, top: y, right: x + w, bottom: y + h, density: not_negative(density) }
 }
 
 // A blank line has none, a # begins a comment, and `end` closes the input.

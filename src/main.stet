@@ -3,12 +3,14 @@ import cli
 import file_details
 import io
 import system
-import ./adapt { Adapter, Batch }
+import ./adapt { Adapter, Batch, Tally }
 import ./audit
 import ./cell { Level, Quantity }
 import ./changes
 import ./curve
 import ./export
+import ./field { Boxes, Field }
+import ./fit { Fitter }
 import ./mesh { Levels }
 import ./pager
 import ./rules { Threshold }
@@ -19,7 +21,9 @@ type Command =
   | init(folder: cli.File, Init)  // make a new mesh, as an even grid
   // set, add or move quantities, all or nothing
   | apply(folder: cli.File, changes: cli.File?, Apply)
-  | adapt(folder: cli.File, Adapt)          // split sharp cells, and merge calm ones
+  | adapt(folder: cli.File, Adapt)  // split sharp cells, and merge calm ones
+  // load a field of boxes, and split and merge cells to suit it
+  | fit(folder: cli.File, field: cli.File?, Fit)
   | cell(folder: cli.File, x: Int, y: Int)  // print the cell at a point
   | export(folder: cli.File, Export)        // print every cell
   | status(folder: cli.File)                // print the mesh's levels, size and total
@@ -41,6 +45,13 @@ data Apply {
 data Adapt {
   threshold: Threshold,  // a cell is sharp if it's more than this away from a neighbor
   batch: Batch = 64,     // commit after this many steps
+}
+
+data Fit {
+  threshold: Threshold,      // split a cell if it's sharp, or its quarters differ by more than this
+  batch: Batch = 64,         // commit after this many steps
+  if_commit: CommitNumber?,  // refuse unless this is the count of commits in `status`
+  require_end: Bool,         // refuse input that has no `end` line
 }
 
 data Export {
@@ -72,7 +83,7 @@ claim never uses tree.Tree.replace except [
 ]
 
 // A folder's name may pass to another mesh while a command runs. So the only names that are looked
-// up are those of the folder, to open it, and of apply's input.
+// up are those of the folder, to open it, and of the input to apply or fit.
 claim never uses files except [
   io.Folder.open_or_create,
   io.Folder.open_to_edit,
@@ -155,6 +166,7 @@ fn perform(command: Command, sizes: Sizes) {
     :init(folder, options) => init(folder.path(), options, sizes)
     :apply(folder, input, options) => apply(folder.path(), input?.path(), options, sizes)
     :adapt(folder, options) => adapt_fully(folder.path(), options, sizes)
+    :fit(folder, input, options) => fit_fully(folder.path(), input?.path(), options, sizes)
     :cell(folder, x, y) => print_cell(folder.path(), x, y, sizes)
     :export(folder, options) => print_cells(folder.path(), options.format, sizes)
     :status(folder) => print_status(folder.path(), sizes)
@@ -234,12 +246,29 @@ fn adapt_fully(folder: Path, options: Adapt, sizes: Sizes) {
   var target = mesh.open_to_write(folder, sizes)
   var adapter = Adapter.new(edit target, options.threshold)
   while adapter.commit_batch(edit target, options.batch) {}
+  print_tally(adapter.tally)
+}
 
+fn fit_fully(folder: Path, input: Path?, options: Fit, sizes: Sizes) {
+  var lines = io.reader_or_stdin(input)
+  var target = mesh.open_to_write(folder, sizes)
+  check_commit(target, options.if_commit)
+
+  var boxes = Boxes.new()
+  read_lines(edit lines, options.require_end, (line, edit has_ended) => {
+    changes.add_box_line(edit boxes, target.width(), line, edit has_ended)
+  })
+
+  fitter = Fitter.start(edit target, Field.new(boxes))
+  print_tally(fitter.tally)
+}
+
+fn print_tally(tally: Tally) {
   print([
-    "splits for the threshold {adapter.tally.threshold_splits}",
-    "splits for the size rule {adapter.tally.size_rule_splits}",
-    "merges {adapter.tally.merges}",
-    "commits {adapter.tally.commits}",
+    "splits for the threshold {tally.threshold_splits}",
+    "splits for the size rule {tally.size_rule_splits}",
+    "merges {tally.merges}",
+    "commits {tally.commits}",
   ])
 }
 

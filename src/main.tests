@@ -49,7 +49,7 @@ test "init refuses bad levels and an existing mesh, and the rest need a mesh" wi
   with_tool(() => {
     expect run_command("init m --base-level 3 --max-level 2").exit_code == 2
     expect run_command("init m --base-level 3 --max-level 32").exit_code == 2
-    for command in ["export m", "apply m", "adapt m --threshold 1"] {
+    for command in ["export m", "apply m", "adapt m --threshold 1", "fit m --threshold 1"] {
       expect run_command(command) == refusal("there's no mesh in that folder")
     }
 
@@ -92,6 +92,7 @@ test "apply sets, adds and moves" with scenarios {
 test "one bad line refuses the whole input" with scenarios {
   (line, problem) = each(
     ("put 0 0 1", changes.Problem.malformed),
+    ("box 0 0 1 1 1", changes.Problem.malformed),
     ("set 0 0", changes.Problem.malformed),
     ("set 0 0 1.5", changes.Problem.malformed),
     ("set 0 0 9223372036854775808", changes.Problem.malformed),
@@ -308,8 +309,15 @@ test "a page that a refused apply wrote is reported, if the next write to it is 
 
 test "every command reports a head from another history, and none writes" with scenarios {
   base_level = each(1, 3)  // The root is a leaf, or a branch.
-  command =
-    each("status m", "cell m 0 0", "export m", "check m", "apply m", "adapt m --threshold 1")
+  command = each(
+    "status m",
+    "cell m 0 0",
+    "export m",
+    "check m",
+    "apply m",
+    "adapt m --threshold 1",
+    "fit m --threshold 1",
+  )
   with_tool(() => {
     _ = output("init m --base-level {base_level} --max-level 4")
     _ = output("init other --base-level {base_level} --max-level 4 --total 5")
@@ -576,13 +584,14 @@ test "writing to a hard-linked copy leaves the original whole" with scenarios {
   })
 }
 
-type Write = init | apply | adapt
+type Write = init | apply | adapt | fit
 
 fn run_write(write: Write, folder: Str) -> CommandResult {
   match write {
     :init => run_command("init {folder} --base-level 2 --max-level 3 --total 6400")
     :apply => run_command("apply {folder}", input: "add 0 0 500")
     :adapt => run_command("adapt {folder} --threshold 30")
+    :fit => run_command("fit {folder} --threshold 30", input: "box 1 1 2 3 20")
   }
 }
 
@@ -875,4 +884,87 @@ test "a picture has a square for each cell, shaded by its density" with scenario
     expect picture.contains(`viewBox="0 0 8 8"`) and picture.count("<rect") == 4
     expect picture.contains(`<rect x="4" y="0" width="4" height="4" fill="hsl(0,90%,45%)"/>`)
   })
+}
+
+// No cell is sharp or uneven by this threshold.
+const load_only = "fit m --threshold 9223372036854775807"
+
+test "fit sets each cell to the field's sum, and commits only if that changes one" with scenarios {
+  with_tool(() => {
+    _ = output("init m --base-level 1 --max-level 3 --total 400")
+    write_file("field", "box 3 3 2 5 10  # four cells\n\n\tbox 0 0 8 8 1\r\nbox 7 0 1 1 0\nend\n#")
+    expect output("{load_only} field") == tally(0, 0, 0, commits: 1)
+    expect output("export m") == csv(["0,0,4,1,26", "4,0,4,1,26", "0,4,4,1,56", "4,4,4,1,56"])
+    expect output("{load_only} field") == tally(0, 0, 0, commits: 0)
+    expect output("status m").ends_with("total 164\ncommits 2\n")
+
+    expect output(load_only, input: "") == tally(0, 0, 0, commits: 1)
+    expect total_line("m") == "total 0"
+  })
+}
+
+test "the old quantities don't count toward the field's total" with scenarios {
+  (old_at, new_at) = each((0, 7), (7, 0), (0, 0))
+  with_tool(() => {
+    largest = Int.max_value()
+    _ = output("init m --base-level 1 --max-level 3")
+    _ = output("apply m", input: "set {old_at} {old_at} {largest}")
+    _ = output(load_only, input: "box {new_at} {new_at} 1 1 {largest - 1}\nbox 7 0 1 1 1")
+    expect output("cell m {new_at} {new_at}").ends_with(",{largest - 1}\n")
+    expect total_line("m") == "total {largest}" and output("check m") == "ok\n"
+  })
+}
+
+test "one bad line refuses the whole field" with scenarios {
+  (line, problem) = each(
+    ("set 0 0 1", changes.Problem.not_a_box),
+    ("BOX 0 0 1 1 1", changes.Problem.not_a_box),
+    ("box", changes.Problem.not_a_box),
+    ("box 0 0 1 1", changes.Problem.not_a_box),
+    ("box 0 0 1 1 1 1", changes.Problem.not_a_box),
+    ("box 0 0 1 1 1.5", changes.Problem.not_a_box),
+    ("box 0 0 1 1 9223372036854775808", changes.Problem.not_a_box),
+    ("box 0 0 0 1 1", changes.Problem.empty_box),
+    ("box 2 2 1 -1 0", changes.Problem.empty_box),
+    ("box 0 0 -9223372036854775808 1 1", changes.Problem.empty_box),
+    ("box -1 0 2 1 1", changes.Problem.box_outside),
+    ("box 0 -1 1 2 1", changes.Problem.box_outside),
+    ("box 1 0 4 1 0", changes.Problem.box_outside),
+    ("box 0 4 1 1 1", changes.Problem.box_outside),
+    ("box 9223372036854775807 0 9223372036854775807 1 1", changes.Problem.box_outside),
+    ("box 0 0 1 1 -1", changes.Problem.negative),
+    ("box 0 0 1 1 9223372036854775807", changes.Problem.too_much),
+    ("box 0 0 4 4 1152921504606846976", changes.Problem.too_much),
+    ("box 0 0 1 1 1\rbox 0 0 1 1 1", changes.Problem.inner_cr),
+  )
+  with_tool(() => {
+    _ = output("init m --base-level 1 --max-level 2 --total 40")
+    before = (output("status m"), output("export m"))
+    expect run_command("fit m --threshold 1", input: "box 3 3 1 1 1\n{line}\nnonsense\n")
+      == refusal("line 2: {problem.message}")
+    expect (output("status m"), output("export m")) == before
+  })
+}
+
+test "fit takes end, --require-end and --if-commit as apply does" with scenarios {
+  with_tool(() => {
+    _ = output("init m --base-level 1 --max-level 3 --total 400")
+    for (options, input, message) in [
+      ("--require-end", "", "{no_end}"),
+      ("--require-end", "box 0 0 1 1 12", "{no_end}"),
+      ("--require-end", "box 0 0 1", "line 1: expected `box X Y W H D`; {no_end}"),
+      ("", "end\nbox 0 0 1 1 1", "line 2: {changes.Problem.after_end.message}"),
+      ("--if-commit 2", "nonsense", "the mesh is at commit 1, not 2"),
+    ] {
+      expect run_command("{load_only} {options}", input: input) == refusal(message)
+    }
+
+    _ = output("{load_only} --require-end --if-commit 1", input: "box 0 0 1 1 123\nend")
+    expect total_line("m") == "total 123"
+  })
+}
+
+test "fit needs a threshold, and a batch of at least 1" with scenarios {
+  options = each("", "--threshold 0", "--threshold 1 --batch 0", "--threshold 1 --if-commit -1")
+  with_tool(() => { expect run_command("fit m {options}").exit_code == 2 })
 }
