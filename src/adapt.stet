@@ -150,9 +150,11 @@ fn parent_start(cell: Cell) -> Position {
 }
 
 // One pass along the curve, which first goes back to any place that has changed behind it.
-type Sweep { reached: Int = 0, behind: SortedSet<Position> = SortedSet.new() }
+pub type Sweep { reached: Int = 0, behind: SortedSet<Position> = SortedSet.new() }
 
-fn Sweep.next(edit self, edit target: Mesh) -> Cell? {
+pub fn Sweep.new() -> Sweep { Sweep {} }
+
+pub fn Sweep.next(edit self, edit target: Mesh) -> Cell? {
   claim target.is_only_read_since(old target)
   claim if succeeds and result is some(cell) { target.known.has(cell) }
 
@@ -164,6 +166,6 @@ fn Sweep.next(edit self, edit target: Mesh) -> Cell? {
   cell
 }
 
-fn Sweep.revisit(edit self, at: Position) {
+pub fn Sweep.revisit(edit self, at: Position) {
   if at < @reached { _ = @behind.add(at) }
 }

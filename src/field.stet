@@ -6,7 +6,8 @@
 //
 // The corners are summed up in advance on a grid of about √n by √n marks, where n is their number.
 // A sum then takes a look at that grid, and at the 4√n corners or fewer that lie just past a mark.
-import ./cell { Cell, Quantity, deepest_level }
+import arrays
+import ./cell { Cell, Quantity, deepest_level, join }
 
 // A line between two columns of points, or two rows.
 pub type Edge = Int where 0 <= it <= 1 << deepest_level
@@ -149,4 +150,23 @@ pub fn Field.sum_over(self, square: Cell) -> Quantity {
   (right, bottom) = (square.x + square.side, square.y + square.side)
   (@sum_before(right, bottom) - @sum_before(right, square.y))
     - (@sum_before(square.x, bottom) - @sum_before(square.x, square.y))
+}
+
+// Splits a cell that holds the field's sum, and gives each quarter its own.
+pub fn Field.quarters(self, whole: Cell) -> [Cell; 4] {
+  require whole.side > 1
+
+  half = whole.side / 2
+  sums = arrays.map([0, half, whole.side], down => {
+    arrays.map([0, half, whole.side], right => @sum_before(whole.x + right, whole.y + down))
+  })
+
+  var parts = whole.quarters()
+  for i in 0..4 {
+    (above, below, left) = (sums[i / 2], sums[i / 2 + 1], i % 2)
+    parts[i].quantity = (below[left + 1] - above[left + 1]) - (below[left] - above[left])
+  }
+
+  if join(parts) != whole { panic("a cell holds the field's sum") }
+  parts
 }

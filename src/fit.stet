@@ -1,13 +1,22 @@
 // Fits a mesh to a field. From the first commit on, each cell holds the field's sum over its
 // square.
-import ./adapt { Tally }
+//
+// Each step is chosen by the field and the cells alone, and no ripple outlasts a split. So the
+// result doesn't depend on where the commits fall, or on a kill.
+import ./adapt { Batch, Sweep, Tally }
 import ./field { Field }
-import ./mesh { Mesh }
+import ./mesh { Mesh, start_of }
+import ./rules { Ripple, Threshold, is_sharp }
 
-pub type Fitter { field: Field, pub readonly tally: Tally }
+pub type Fitter {
+  field: Field,
+  threshold: Threshold,
+  to_split: Sweep = Sweep.new(),
+  pub readonly tally: Tally,
+}
 
 // Loads the field into the cells that the mesh has, and commits that.
-pub fn Fitter.start(edit target: Mesh, take field: Field) -> Fitter {
+pub fn Fitter.start(edit target: Mesh, take field: Field, threshold: Threshold) -> Fitter {
   earlier_commits = target.commit_number()
 
   // One pass lowers every cell that holds too much, and then there's room to raise the rest.
@@ -16,7 +25,7 @@ pub fn Fitter.start(edit target: Mesh, take field: Field) -> Fitter {
   }
 
   target.commit()
-  Fitter { field, tally: Tally { commits: target.commit_number() - earlier_commits } }
+  Fitter { field, threshold, tally: Tally { commits: target.commit_number() - earlier_commits } }
 }
 
 // Sets each cell to the field's sum. Returns false if it left any out because, with the old
@@ -36,4 +45,52 @@ fn load(edit target: Mesh, field: Field) -> Bool {
   }
 
   is_whole
+}
+
+// Takes up to `batch` steps, and commits them. Returns false if there's no more to do.
+pub fn Fitter.commit_batch(edit self, edit target: Mesh, batch: Batch) -> Bool {
+  earlier_commits = target.commit_number()
+  var steps = 0
+  while steps < batch and @split_one(edit target) { steps += 1 }
+
+  target.commit()
+  @tally.commits += target.commit_number() - earlier_commits
+  steps == batch
+}
+
+// Returns false if no cell needs to be split.
+fn Fitter.split_one(edit self, edit target: Mesh) -> Bool {
+  var ripple = @next_ripple(edit target) else return false
+  loop {
+    // In this order, the ripple spreads to the first larger cell on the curve.
+    around = target.neighbors(ripple.waiting[ripple.waiting.size - 1]).sorted_by(start_of)
+    split = ripple.advance(around, @field) else continue
+    target.split(split)
+
+    for part in split.parts { @to_split.revisit(start_of(part)) }
+    for other in around {
+      if is_sharp(other, split.parts, @threshold) { @to_split.revisit(start_of(other)) }
+    }
+
+    // The rest of the ripple is dropped, and the cell that began it is judged afresh.
+    if ripple.waiting.first() is some(first) {
+      @tally.size_rule_splits += 1
+      @to_split.revisit(start_of(first))
+    } else {
+      @tally.threshold_splits += 1
+    }
+
+    return true
+  }
+}
+
+fn Fitter.next_ripple(edit self, edit target: Mesh) -> Ripple? {
+  while @to_split.next(edit target) is some(cell) {
+    if cell.side == 1 { continue }
+    ripple = Ripple.start_if_uneven(cell, @field, @threshold)
+      else Ripple.start(cell, target.neighbors(cell), @threshold)
+    if ripple is not none { return ripple }
+  }
+
+  none
 }

@@ -259,7 +259,8 @@ fn fit_fully(folder: Path, input: Path?, options: Fit, sizes: Sizes) {
     changes.add_box_line(edit boxes, target.width(), line, edit has_ended)
   })
 
-  fitter = Fitter.start(edit target, Field.new(boxes))
+  var fitter = Fitter.start(edit target, Field.new(boxes), options.threshold)
+  while fitter.commit_batch(edit target, options.batch) {}
   print_tally(fitter.tally)
 }
 

@@ -152,3 +152,36 @@ pub fn random_patch(edit rng: random.Rng, area_width: Int, most: Int) -> Patch {
   density = if densest == 0 or rng.below(2) == 0 { densest } else { rng.below(densest) }
   Patch { x, y, width, height, density }
 }
+
+pub fn Model.load(edit self, patches: [Patch]) {
+  for edit square in @squares { square.quantity = field_sum(patches, square) }
+}
+
+// Makes the next step of a fit that has been loaded. Returns false if there's none.
+pub fn Model.fit_one(edit self, patches: [Patch], threshold: Int) -> Bool {
+  first = copy @squares.first_where(it => {
+    it.side > 1 and (is_sharp(it, @squares, threshold) or spread(patches, it) > threshold)
+  }) else return false
+
+  var in_hand = first
+  while @squares.first_where(it => it.side > in_hand.side and touch(it, in_hand)) is some(larger) {
+    in_hand = larger
+  }
+
+  index = @squares.find(in_hand) else panic("it's one of them")
+  @quarter(in_hand)
+  for edit part in @squares[index..index + 4] { part.quantity = field_sum(patches, part) }
+  if in_hand == first { @threshold_splits += 1 } else { @size_rule_splits += 1 }
+  true
+}
+
+// The most that the field's sums over two of the square's quarters differ by.
+fn spread(patches: [Patch], square: Square) -> Int {
+  side = square.side / 2
+  sums = [(0, 0), (side, 0), (0, side), (side, side)]
+    .map(((right, down)) => {
+      field_sum(patches, Square { ..square, x: square.x + right, y: square.y + down, side })
+    })
+    .sorted()
+  sums[3] - sums[0]
+}

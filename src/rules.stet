@@ -3,6 +3,7 @@
 // Wherever a function takes `around`, that has to list every cell that touches the one in question.
 // Mesh.split and Mesh.merge have their callers prove that.
 import ./cell { Cell, are_quarters, join }
+import ./field { Field }
 import ./guarantees { are_among }
 
 // Below 1, the remainder of a split would count as a sharp difference.
@@ -82,15 +83,22 @@ spec fn is_sharp_beside(cell: Cell, other: Cell, threshold: Int) -> Bool {
     }
 }
 
+// Whether two of a cell's quarters differ by more than the threshold.
+fn are_uneven(parts: [Cell; 4], threshold: Threshold) -> Bool {
+  parts.any(a => parts.any(b => a.quantity - b.quantity > threshold))
+}
+
 // The cells that are waiting to be split. The threshold requires the first. Each of the others is a
 // larger neighbor of the one before, so the size rule requires that it's split sooner.
 pub type Ripple {
   pub readonly waiting: List<Cell>,
   pub readonly threshold: Threshold,
   around_first: ProofOnly<List<Cell>>,
+  // A field's quarters of the first cell, if it's those that the threshold is applied to.
+  pub readonly uneven_parts: ProofOnly<[Cell; 4]?> = proof_only(none),
 }
   claim every cell in @waiting { cell.side > 1 }
-  claim @waiting.is_empty() or is_sharp_among(@waiting[0], @around_first, @threshold)
+  claim @waiting.is_empty() or @has_cause_among(@waiting[0], @around_first)
   claim every i in 1..@waiting.size {
     @waiting[i].touches(@waiting[i - 1]) and @waiting[i].side > @waiting[i - 1].side
   }
@@ -100,9 +108,14 @@ pub type Ripple {
 
 // The threshold and the size rule require these splits in any mesh that has these cells.
 pub spec fn Ripple.is_required_by(self, cells: [Cell]) -> Bool {
-  not @waiting.is_empty()
-    and are_among(@waiting, cells)
-    and is_sharp_among(@waiting[0], cells, @threshold)
+  not @waiting.is_empty() and are_among(@waiting, cells) and @has_cause_among(@waiting[0], cells)
+}
+
+spec fn Ripple.has_cause_among(self, first: Cell, cells: [Cell]) -> Bool {
+  match @uneven_parts {
+    some(parts) => are_quarters(parts, first) and are_uneven(parts, @threshold)
+    none => is_sharp_among(first, cells, @threshold)
+  }
 }
 
 // Returns none unless the cell is sharp, and isn't of the finest level.
@@ -116,6 +129,21 @@ pub fn Ripple.start(cell: Cell, around: [Cell], threshold: Threshold) -> Ripple?
   Ripple { waiting: [cell], threshold, around_first: proof_only(around) }
 }
 
+// Returns none unless the field's sums over two of the cell's quarters differ by more than the
+// threshold.
+pub fn Ripple.start_if_uneven(cell: Cell, field: Field, threshold: Threshold) -> Ripple? {
+  require cell.side > 1
+
+  parts = field.quarters(cell)
+  if not are_uneven(parts, threshold) { return none }
+  Ripple {
+    waiting: [cell],
+    threshold,
+    around_first: proof_only([]),
+    uneven_parts: proof_only(parts),
+  }
+}
+
 pub type Split {
   pub readonly whole: Cell,
   pub readonly parts: [Cell; 4],
@@ -123,15 +151,16 @@ pub type Split {
   pub readonly reason: ProofOnly<Ripple>,
 }
   claim are_quarters(@parts, @whole)
-  claim @whole.side > 1 and @parts == @whole.quarters()
+  claim @whole.side > 1
   // The parts won't be two levels finer than a neighbor.
   claim every other in @around { not @whole.touches(other) or other.side <= @whole.side }
   // The threshold or the size rule requires it.
   claim @reason.waiting.last() == @whole
 
-// Takes the cells around the last one that's waiting. If one of them is larger, the ripple spreads
-// to it. Otherwise the cell's turn has come, and this returns its split.
-pub fn Ripple.advance(edit self, around: [Cell]) -> Split? {
+// Takes the cells around the last one that's waiting. If any are larger, the ripple spreads to the
+// first of those. Otherwise the cell's turn has come, and this returns its split, which shares
+// evenly unless there's a field.
+pub fn Ripple.advance(edit self, around: [Cell], field: read Field? = none) -> Split? {
   require not @waiting.is_empty()
   claim @threshold == old @threshold
   claim match result {
@@ -151,7 +180,7 @@ pub fn Ripple.advance(edit self, around: [Cell]) -> Split? {
 
   split = Split {
     whole,
-    parts: whole.quarters(),
+    parts: if field is some(sums) { sums.quarters(whole) } else { whole.quarters() },
     around: proof_only(around),
     reason: proof_only(self),
   }
