@@ -116,9 +116,15 @@ fn Adapter.next_ripple(edit self, edit target: Mesh) -> Ripple? {
   none
 }
 
-// Returns false if no cells can be merged. The sweep looks at each four by way of the first.
 fn Adapter.merge_one(edit self, edit target: Mesh) -> Bool {
-  while @to_merge.next(edit target) is some(first) {
+  has_merged = merge_next(edit target, edit @to_merge, @threshold)
+  @tally.merges += Int(has_merged)
+  has_merged
+}
+
+// Returns false if no cells can be merged. The sweep looks at each four by way of the first.
+pub fn merge_next(edit target: Mesh, edit to_merge: Sweep, threshold: Threshold) -> Bool {
+  while to_merge.next(edit target) is some(first) {
     if first.side >= target.summary.levels.base_side() { continue }
     start = start_of(first)
     if start != parent_start(first) { continue }
@@ -132,12 +138,11 @@ fn Adapter.merge_one(edit self, edit target: Mesh) -> Bool {
 
     whole = join(parts) else continue
     around = target.neighbors(whole)
-    merge = Merge.of(parts, around, @threshold) else continue
+    merge = Merge.of(parts, around, threshold) else continue
     target.merge(merge)
 
-    @to_merge.revisit(parent_start(whole))
-    for other in around { @to_merge.revisit(parent_start(other)) }
-    @tally.merges += 1
+    to_merge.revisit(parent_start(whole))
+    for other in around { to_merge.revisit(parent_start(other)) }
     return true
   }
 

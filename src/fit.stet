@@ -3,7 +3,7 @@
 //
 // Each step is chosen by the field and the cells alone, and no ripple outlasts a split. So the
 // result doesn't depend on where the commits fall, or on a kill.
-import ./adapt { Batch, Sweep, Tally }
+import ./adapt { Batch, Sweep, Tally, merge_next }
 import ./field { Field }
 import ./mesh { Mesh, start_of }
 import ./rules { Ripple, Threshold, is_sharp }
@@ -12,6 +12,7 @@ pub type Fitter {
   field: Field,
   threshold: Threshold,
   to_split: Sweep = Sweep.new(),
+  to_merge: Sweep = Sweep.new(),
   pub readonly tally: Tally,
 }
 
@@ -51,7 +52,7 @@ fn load(edit target: Mesh, field: Field) -> Bool {
 pub fn Fitter.commit_batch(edit self, edit target: Mesh, batch: Batch) -> Bool {
   earlier_commits = target.commit_number()
   var steps = 0
-  while steps < batch and @split_one(edit target) { steps += 1 }
+  while steps < batch and (@split_one(edit target) or @merge_one(edit target)) { steps += 1 }
 
   target.commit()
   @tally.commits += target.commit_number() - earlier_commits
@@ -93,4 +94,11 @@ fn Fitter.next_ripple(edit self, edit target: Mesh) -> Ripple? {
   }
 
   none
+}
+
+// Quarters that may merge don't differ sharply, so the merged cell isn't uneven.
+fn Fitter.merge_one(edit self, edit target: Mesh) -> Bool {
+  has_merged = merge_next(edit target, edit @to_merge, @threshold)
+  @tally.merges += Int(has_merged)
+  has_merged
 }

@@ -1,5 +1,6 @@
 import random
 import system { FakeDisk }
+import ./adapt { Adapter }
 import ./field { field_of }
 import ./forge { committed_squares, tiny }
 import ./mesh { Levels }
@@ -42,6 +43,16 @@ fn fit_both(edit model: Model, patches: [Patch], threshold: Int, batch: Int, bat
   not has_more
 }
 
+// Neither the same fit nor adapt has anything to do.
+fn expect_settled(patches: [Patch], threshold: Int) {
+  var target = mesh.open_to_write("m", tiny)
+  var fitter = Fitter.start(edit target, field_of(patches), threshold)
+  expect not fitter.commit_batch(edit target, 1) and fitter.tally == Tally {}
+
+  var adapter = Adapter.new(edit target, threshold)
+  expect not adapter.commit_batch(edit target, 1) and adapter.tally == Tally {}
+}
+
 // Fits one mesh to several fields in turn, with kills, and returns the model that it has matched.
 fn compare_with_model(seed: u64) -> Model {
   var rng = random.new(seed)
@@ -60,6 +71,8 @@ fn compare_with_model(seed: u64) -> Model {
       expect squares.all(square => square.quantity == field_sum(patches, square))
       if is_done { break }
     }
+
+    expect_settled(patches, threshold)
   }
 
   model
@@ -70,12 +83,12 @@ test "however often it's stopped, each of fit's commits is the model's" (seed: u
   _ = compare_with_model(seed)
 }
 
-test "the comparison reaches ripples" {
+test "the comparison reaches ripples and merges" {
   model = compare_with_model(1)
-  expect model.threshold_splits > 10 and model.size_rule_splits > 3
+  expect model.threshold_splits > 10 and model.size_rule_splits > 3 and model.merges > 10
 }
 
-test "fit follows a spike down to level 31, as the model does" {
+test "fit follows a spike down to level 31, and merges back, as the model does" {
   set_time_limit(120s)
   (x, y) = each((0, 0), ((1 << 31) - 1, 5))
   mesh.create("m", Levels { base: 0, max: 31 }, 7, tiny)
@@ -83,4 +96,8 @@ test "fit follows a spike down to level 31, as the model does" {
   spike = Patch { x, y, width: 1, height: 1, density: 1000 }
   expect fit_both(edit model, [spike], 999, 16, 1000)
   expect model.square_at(x, y).side == 1 and model.square_at(x, y).quantity == 1000
+  expect_settled([spike], 999)
+
+  expect fit_both(edit model, [spike], 1000, 16, 1000)
+  expect model.squares.size == 1
 }

@@ -968,3 +968,52 @@ test "fit needs a threshold, and a batch of at least 1" with scenarios {
   options = each("", "--threshold 0", "--threshold 1 --batch 0", "--threshold 1 --if-commit -1")
   with_tool(() => { expect run_command("fit m {options}").exit_code == 2 })
 }
+
+const fitted_rows = """
+  0,0,4,2,0 4,0,4,2,0 0,4,4,2,0 4,4,4,2,0 8,0,2,3,0 10,0,2,3,10 8,2,2,3,0 10,2,2,3,10 12,0,2,3,20
+  14,0,2,3,0 12,2,2,3,20 14,2,2,3,0 8,4,2,3,0 10,4,2,3,10 8,6,2,3,0 10,6,2,3,10 12,4,2,3,20
+  14,4,2,3,0 12,6,2,3,20 14,6,2,3,0 0,8,4,2,0 4,8,4,2,0 0,12,4,2,0 4,12,4,2,4 8,8,2,3,0
+  10,8,2,3,10 8,10,2,3,0 10,10,2,3,10 12,8,2,3,20 14,8,2,3,0 12,10,2,3,20 14,10,2,3,0 8,12,2,3,4
+  10,12,2,3,14 8,14,2,3,4 10,14,2,3,14 12,12,1,4,5 13,12,1,4,5 12,13,1,4,7 13,13,1,4,5 14,12,2,3,0
+  12,14,1,4,7 13,14,1,4,5 12,15,1,4,5 13,15,1,4,5 14,14,2,3,0
+  """
+
+test "fit follows two boxes that overlap, and then merges for an even field" with scenarios {
+  with_tool(() => {
+    _ = output("init f --base-level 1 --max-level 4 --total 400")
+    write_file(
+      "wing.field",
+      "# two boxes that overlap\nbox 7 13 6 2 2\r\n\nbox 11 0 3 16 5 # to the edge\nend\n",
+    )
+    expect output("fit f wing.field --threshold 20 --batch 5 --if-commit 1 --require-end")
+      == tally(15, 3, 4, commits: 6)
+    expect run_command("fit f --threshold 20", input: "box 0 0 1 1 9\nbox 11 0 6 1 0\n")
+      == refusal("line 2: some of the box is outside the mesh")
+    expect output("export f") == csv(fitted_rows.words().map(row => "{row}"))
+    expect output("fit f --threshold 20", input: "box 0 0 16 16 3") == tally(0, 0, 14, commits: 2)
+  })
+}
+
+test "fit takes the largest total in the widest mesh" with scenarios {
+  with_tool(() => {
+    _ = output("init g --base-level 1 --max-level 31 --total 9223372036854775807")
+    boxes = "box 0 0 1073741824 1073741824 7\nbox 2147483647 2147483647 1 1 1152921504606846975\n"
+    expect output("fit g --threshold 4611686018427387904", input: boxes)
+      == tally(4, 0, 0, commits: 2)
+    expect output("status g")
+      == "width 2147483648\nlevels 1 to 31\ncells 16\ntotal 9223372036854775807\ncommits 3\n"
+  })
+}
+
+test "fit splits a calm cell just if its quarters differ by more than the threshold"
+    with scenarios {
+  (boxes, splits, commits) = each(
+    ("box 1 1 1 1 10", 0, 1),
+    ("box 1 1 1 1 11", 5, 2),  // All four quarters touch that point.
+    ("box 0 0 1 1 99\nbox 2 0 1 1 99\nbox 0 2 1 1 99\nbox 2 2 1 1 99", 0, 1),  // This goes unseen.
+  )
+  with_tool(() => {
+    _ = output("init m --base-level 0 --max-level 2")
+    expect output("fit m --threshold 10", input: boxes) == tally(splits, 0, 0, commits)
+  })
+}

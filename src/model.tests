@@ -159,6 +159,10 @@ pub fn Model.load(edit self, patches: [Patch]) {
 
 // Makes the next step of a fit that has been loaded. Returns false if there's none.
 pub fn Model.fit_one(edit self, patches: [Patch], threshold: Int) -> Bool {
+  @split_by_field(patches, threshold) or @merge_first(threshold)
+}
+
+fn Model.split_by_field(edit self, patches: [Patch], threshold: Int) -> Bool {
   first = copy @squares.first_where(it => {
     it.side > 1 and (is_sharp(it, @squares, threshold) or spread(patches, it) > threshold)
   }) else return false
