@@ -48,7 +48,8 @@ fn Box.corners(self) -> [Corner; 4] {
 
 // What the corner adds to the points that are before both x and y.
 fn Corner.sum_before(self, x: Edge, y: Edge) -> i128 {
-  i128(@density) * (max(x - @x, 0) * max(y - @y, 0))
+  area = max(x - @x, 0) * max(y - @y, 0)
+  i128(@density) * area
 }
 
 // The sums of d, d·x, d·y and d·x·y over some corners, where d is a corner's density. The densities
