@@ -11,13 +11,19 @@ import ./rules { Ripple, Threshold, is_sharp }
 pub type Fitter {
   field: Field,
   threshold: Threshold,
-  to_split: Sweep = Sweep.new(),
-  to_merge: Sweep = Sweep.new(),
+  to_split: Sweep,
+  to_merge: Sweep,
   pub readonly tally: Tally,
 }
 
-// Loads the field into the cells that the mesh has, and commits that.
-pub fn Fitter.start(edit target: Mesh, take field: Field, threshold: Threshold) -> Fitter {
+// Loads the field into the cells that the mesh has, and commits that. `max_behind` limits
+// the memory that's used, and doesn't change the result.
+pub fn Fitter.start(
+  edit target: Mesh,
+  take field: Field,
+  threshold: Threshold,
+  max_behind: Size = 1 << 16,
+) -> Fitter {
   earlier_commits = target.commit_number()
 
   // One pass lowers every cell that holds too much, and then there's room to raise the rest.
@@ -26,7 +32,13 @@ pub fn Fitter.start(edit target: Mesh, take field: Field, threshold: Threshold) 
   }
 
   target.commit()
-  Fitter { field, threshold, tally: Tally { commits: target.commit_number() - earlier_commits } }
+  Fitter {
+    field,
+    threshold,
+    to_split: Sweep.keeping(max_behind),
+    to_merge: Sweep.keeping(max_behind),
+    tally: Tally { commits: target.commit_number() - earlier_commits },
+  }
 }
 
 // Sets each cell to the field's sum. Returns false if it left any out because, with the old

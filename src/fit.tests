@@ -16,7 +16,8 @@ fn fit_both(edit model: Model, patches: [Patch], threshold: Int, batch: Int, bat
   var target = mesh.open_to_write("m", tiny)
   earlier_commits = target.commit_number()
   earlier = copy model
-  var fitter = Fitter.start(edit target, field_of(patches), threshold)
+  max_behind = [0, 3, 1000][threshold % 3]
+  var fitter = Fitter.start(edit target, field_of(patches), threshold, max_behind)
   model.load(patches)
   expect committed_squares() == model.squares
 
