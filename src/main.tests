@@ -5,6 +5,7 @@ import server/scenarios {
   CommandResult, check_all_or_nothing, check_concurrent, read_file_bytes, run_command, power_loss,
   set_disk_fault, start_command, write_file, main_host, wait,
 }
+import ./model { Patch, Square, field_sum }
 import ./page
 
 // With these sizes, a few dozen cells make a tree of several levels, and overflow the cache.
@@ -1015,5 +1016,123 @@ test "fit splits a calm cell just if its quarters differ by more than the thresh
   with_tool(() => {
     _ = output("init m --base-level 0 --max-level 2")
     expect output("fit m --threshold 10", input: boxes) == tally(splits, 0, 0, commits)
+  })
+}
+
+test "a ripple stops if a neighbor's true quarters leave its first cell calm" with scenarios {
+  with_tool(() => {
+    _ = output("init m --base-level 1 --max-level 3")
+
+    // The cell at (4, 2) holds 20, and is sharp beside the 5 in the larger cell at (0, 4). But all
+    // of that is in the one quarter that it touches.
+    expect output("fit m --threshold 17", input: "box 3 0 5 5 5") == tally(3, 1, 0, commits: 2)
+    expect output("cell m 4 2") == csv(["4,2,2,2,20"])
+    expect output("cell m 2 4") == csv(["2,4,2,2,5"])
+  })
+}
+
+// This has ripples, and makes the mesh of `prepare_ripple` both split and merge.
+const patches: List<Patch> = [
+  Patch { x: 30, y: 20, width: 5, height: 9, density: 12 },
+  Patch { x: 0, y: 24, width: 64, height: 2, density: 1 },
+]
+
+fn lines_of_patches() -> Text {
+  patches.map(it => "box {it.x} {it.y} {it.width} {it.height} {it.density}\n").join("")
+}
+
+fn holds_patches(exported: Str) -> Bool {
+  exported.lines()[1..].all(row => {
+    numbers = row.split(',').map(word => word.to_int() else panic("it's a number"))
+    square = Square { x: numbers[0], y: numbers[1], side: numbers[2], quantity: numbers[4] }
+    square.quantity == field_sum(patches, square)
+  })
+}
+
+const fit_in_small_commits = "fit m field --threshold 150 --batch 8"
+
+test "whatever fails, fit leaves the old mesh or the field's sums, and can finish" with scenarios {
+  set_time_limit(120s)
+
+  // These are apart for the same reason as above.
+  left_out = each(sim.FaultKind.error, :power_loss)
+  with_tool(() => {
+    write_file("field", lines_of_patches())
+    prepare_ripple("m")
+    copy_mesh("m", "calm")
+    before = output("export m")
+    printed = output(fit_in_small_commits.replace(" m ", " calm "))
+    expect printed.lines().all(line => not line.ends_with(" 0"))
+
+    power_loss()
+    result = simulate(except: [left_out], () => run_command(fit_in_small_commits))
+    expect output("check m") == "ok\n" and not output("status m").contains("unfinished")
+    expect output("export m") == before or holds_patches(output("export m"))
+    if result.exit_code != 0 { _ = output(fit_in_small_commits) }
+
+    power_loss()
+    expect output("export m") == output("export calm") and holds_patches(output("export m"))
+  })
+}
+
+test "no writer comes between fit's commits, or between its check and its loading" with scenarios {
+  other = each("apply m a", "adapt m --threshold 5", "fit m b --threshold 30 --if-commit 1")
+  with_tool(() => {
+    write_file("field", "box 1 1 1 2 40")
+    write_file("a", "add 0 0 7")
+    write_file("b", "box 7 7 1 1 50")
+    _ = output("init m --base-level 1 --max-level 3 --total 400")
+    check_concurrent("fit m field --threshold 30 --batch 2 --if-commit 1", other, reads: [
+      "export m", "status m",
+    ])
+  })
+}
+
+test "an export beside a fit shows the old mesh or the field's sums" with scenarios {
+  with_tool(() => {
+    write_file("field", lines_of_patches())
+    _ = output("init m --base-level 2 --max-level 6 --total 400")
+    before = output("export m")
+    exported = simulate(only: [], () => {
+      fitting = start_command(fit_in_small_commits)
+      during = output("export m")
+      expect fitting.wait_for_exit(1m) == 0
+      during
+    })
+
+    expect exported == before or holds_patches(exported)
+  })
+}
+
+test "fit's loading drops an unfinished ripple, even if that's all, and a refusal leaves it"
+    with scenarios {
+  with_tool(() => {
+    cut_ripple_short()
+    unfinished = output("status m")
+    expect run_command(load_only, input: "box 0 0 1 1 1\nnonsense").exit_code == 1
+    expect output("status m") == unfinished and unfinished.contains("unfinished")
+
+    // This field has each cell's quantity in its corner.
+    boxes = output("export m")
+      .lines()[1..]
+      .map(row => row.split(',').list())
+      .map(fields => "box {fields[0]} {fields[1]} 1 1 {fields[4]}\n")
+    expect output("{load_only} --batch 999", input: boxes.join("")).ends_with("commits 2\n")
+    expect not output("status m").contains("unfinished")
+  })
+}
+
+test "with --require-end, a field that's cut anywhere before its end changes nothing"
+    with scenarios {
+  input = lines_of_patches() + "# end\r\nend"
+  with_tool(() => {
+    _ = output("init m --base-level 1 --max-level 6 --total 400")
+    before = output("status m")
+    for size in 0..input.size {
+      result = run_command("{load_only} --require-end", input: input[..size])
+      expect result.exit_code == 1 and result.stderr.ends_with("{no_end}\n")
+    }
+
+    expect output("status m") == before
   })
 }

@@ -1,6 +1,6 @@
 #!/bin/sh
-# Kills real runs of adapt, and exports the mesh as they write. Every export has to be a valid mesh,
-# and the last has to equal that of a run that was left alone.
+# Kills real runs of adapt and fit, and exports the mesh as they write. Every export has to be a valid
+# mesh, and the last has to equal that of a run that was left alone.
 set -eu
 
 # Checks an export without the program's help. The mesh is 1024 wide.
@@ -48,4 +48,42 @@ for round in 1 2 3 4 5 6 7 8 9 10; do
 done
 
 "$PROGRAM" adapt m --threshold 3 > /dev/null
+"$PROGRAM" export m | cmp - expected
+
+# Checks that each cell holds the sum of the boxes in the file `field`.
+verify_sums() {
+  awk -F '[ ,]' '
+    function overlap(a, a_size, b, b_size) {
+      size = (a + a_size < b + b_size ? a + a_size : b + b_size) - (a > b ? a : b)
+      return size > 0 ? size : 0
+    }
+    $1 == "box" { n++; x[n] = $2; y[n] = $3; w[n] = $4; h[n] = $5; d[n] = $6; next }
+    FNR > 1 {
+      sum = 0
+      for (i = 1; i <= n; i++) sum += overlap($1, $3, x[i], w[i]) * overlap($2, $3, y[i], h[i]) * d[i]
+      if (sum != $5) { print "wrong sum in " $0; exit 1 }
+    }' field "$1"
+}
+
+printf 'box 101 203 300 100 2\nbox 350 250 1 500 9\n' > field
+"$PROGRAM" fit calm field --threshold 3 > /dev/null
+"$PROGRAM" export calm > expected
+
+commits=$("$PROGRAM" status m | grep '^commits')
+for round in 1 2 3 4 5 6 7 8 9 10; do
+  "$PROGRAM" fit m field --threshold 3 --batch 1 > /dev/null &
+  writer=$!
+  while kill -0 $writer && "$PROGRAM" status m | grep -qx "$commits"; do :; done  # It's loading.
+  sleep 0.02
+  "$PROGRAM" export m > during
+  kill -9 $writer 2> /dev/null || true
+  wait $writer 2> /dev/null || test $? = 137
+  "$PROGRAM" export m > after
+  for exported in during after; do
+    verify $exported 64500
+    verify_sums $exported
+  done
+done
+
+"$PROGRAM" fit m field --threshold 3 > /dev/null
 "$PROGRAM" export m | cmp - expected

@@ -12,7 +12,8 @@ test "$code" = 1
 grep -q "there's no mesh" err
 
 # Output that can't be written is a file error, whichever command prints it.
-for command in 'export m' 'status m' 'cell m 0 0' 'check m' 'adapt m --threshold 1'; do
+for command in 'export m' 'status m' 'cell m 0 0' 'check m' 'adapt m --threshold 1' \
+  'fit m /dev/null --threshold 1'; do
   code=0
   "$PROGRAM" $command > /dev/full 2> err || code=$?
   test "$code" = 4
@@ -21,7 +22,8 @@ done
 
 # A hard-linked copy stops all writing, until it's replaced as README.md says.
 cp -al m linked
-for command in 'apply m' 'adapt linked --threshold 1' 'init linked --base-level 0 --max-level 0'; do
+for command in 'apply m' 'adapt linked --threshold 1' 'fit m --threshold 1' \
+  'init linked --base-level 0 --max-level 0'; do
   code=0
   "$PROGRAM" $command < /dev/null 2> err || code=$?
   test "$code" = 1
