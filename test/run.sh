@@ -42,6 +42,9 @@ test "$("$PROGRAM" check wing)" = ok
 "$PROGRAM" cell wing 200 373 | grep -q '^[0-9]*,[0-9]*,[12],'
 grep -q '</svg>' wing.svg
 
+# It has settled.
+"$PROGRAM" adapt wing --threshold 4000 | grep -qx 'commits 0'
+
 # Runs the demo with the command $1 replaced by the shell line $2. It has to be refused.
 spoil_demo() {
   rm -r wing
@@ -55,11 +58,11 @@ END
   test "$code" = 1
 }
 
-# It changes no cell if its export is cut short, or if another writer commits after its status.
-spoil_demo export '"$PROGRAM" export wing > rows; head -n 100 rows; exit 4'
+# It changes no cell if its field is cut short, or if another writer commits after its init.
+spoil_demo fit 'head -n 100 | "$PROGRAM" "$@"'
 grep -q 'no `end` line' err
 "$PROGRAM" status wing | grep -qx 'total 0'
 
-spoil_demo status '"$PROGRAM" status wing; echo add 0 0 1 | "$PROGRAM" apply wing'
+spoil_demo init '"$PROGRAM" "$@"; echo add 0 0 1 | "$PROGRAM" apply wing'
 grep -q 'at commit 2, not 1' err
 "$PROGRAM" status wing | grep -qx 'total 1'
