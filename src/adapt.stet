@@ -9,7 +9,7 @@ import ./cell { Cell, join }
 import ./curve { Position }
 import ./guarantees { are_among }
 import ./mesh { Mesh, start_of }
-import ./rules { Merge, Ripple, Threshold }
+import ./rules { Merge, Ripple, Split, Threshold }
 
 pub type Batch = Int where it >= 1
 
@@ -34,7 +34,14 @@ pub spec fn Adapter.fits(self, target: Mesh) -> Bool {
 }
 
 spec fn is_needed(ripple: Ripple, target: Mesh, threshold: Threshold) -> Bool {
-  ripple.threshold == threshold and ripple.is_required_by(target.known)
+  ripple.threshold == threshold
+    and ripple.uneven_parts is none
+    and ripple.is_required_by(target.known)
+}
+
+// The split is for the sake of a sharp cell, and shares evenly.
+pub spec fn uses_no_field(split: Split) -> Bool {
+  split.reason.uneven_parts is none and split.parts == split.whole.quarters()
 }
 
 // Takes up any ripple that an earlier run left, if this threshold still calls for it.
@@ -53,6 +60,7 @@ pub fn Adapter.commit_batch(edit self, edit target: Mesh, batch: Batch) -> Bool 
   claim @threshold == old @threshold
   claim target.summary.total == old target.summary.total
   claim before Mesh.split(_, split) { split.reason.threshold == old @threshold }
+  claim before Mesh.split(_, split) { uses_no_field(split) }
   claim before Mesh.merge(_, merge) { merge.threshold == old @threshold }
 
   // The tally counts just the commits that the mesh does.
@@ -76,6 +84,7 @@ fn Adapter.split_one(edit self, edit target: Mesh) -> Bool {
   claim @threshold == old @threshold
   claim target.summary.total == old target.summary.total
   claim before Mesh.split(_, split) { split.reason.threshold == old @threshold }
+  claim before Mesh.split(_, split) { uses_no_field(split) }
 
   var ripple = @ripple.take() else @next_ripple(edit target) else return false
   loop {

@@ -42,6 +42,13 @@ pub fn add_box_line(edit boxes: Boxes, width: Side, line: [u8], edit has_ended: 
 }
 
 fn box_of(x: Int, y: Int, w: Int, h: Int, density: Int, width: Side) -> Box {
+  claim succeeds
+    == (w >= 1
+      and h >= 1
+      and density >= 0
+      and is_in_area(width, x, y)
+      and is_in_area(width, x + w - 1, y + h - 1))
+
   if w < 1 or h < 1 { fail Problem.empty_box }
   if not (0 <= x <= width - w and 0 <= y <= width - h) { fail Problem.box_outside }
   Box { left: x, top: y, right: x + w, bottom: y + h, density: not_negative(density) }

@@ -6,8 +6,7 @@
 //
 // The corners are summed up in advance on a grid of about √n by √n marks, where n is their number.
 // A sum then takes a look at that grid, and at the 4√n corners or fewer that lie just past a mark.
-import arrays
-import ./cell { Cell, Quantity, deepest_level, join }
+import ./cell { Cell, Quantity, are_quarters, deepest_level, join }
 
 // A line between two columns of points, or two rows.
 pub type Edge = Int where 0 <= it <= 1 << deepest_level
@@ -23,6 +22,10 @@ pub fn Boxes.new() -> Boxes { Boxes {} }
 
 // Returns false, and adds nothing, if the total wouldn't fit in a Quantity.
 pub fn Boxes.add(edit self, box: Box) -> Bool {
+  spec added = box.density * (box.right - box.left) * (box.bottom - box.top)
+  claim result == (old @total + added <= Int.max_value())
+  claim if result { @total == old @total + added } else { identical(self, old self) }
+
   area = (box.right - box.left) * (box.bottom - box.top)
   total = i128(box.density) * area + @total
   if total > Int.max_value() { return false }
@@ -50,6 +53,18 @@ fn Box.corners(self) -> [Corner; 4] {
 fn Corner.sum_before(self, x: Edge, y: Edge) -> i128 {
   area = max(x - @x, 0) * max(y - @y, 0)
   i128(@density) * area
+}
+
+// Together, a box's corners add just what the box has at those points.
+pub proof fn corners_make_the_box(box: Box, x: Edge, y: Edge) {
+  spec width = max(min(x, box.right) - box.left, 0)
+  spec height = max(min(y, box.bottom) - box.top, 0)
+  spec corners = box.corners()
+  claim corners[0].sum_before(x, y)
+      + corners[1].sum_before(x, y)
+      + corners[2].sum_before(x, y)
+      + corners[3].sum_before(x, y)
+    == box.density * width * height
 }
 
 // The sums of d, d·x, d·y and d·x·y over some corners, where d is a corner's density. The densities
@@ -97,7 +112,7 @@ fn roundest(low: Edge, high: Edge) -> Edge {
 }
 
 // The index of the last mark that's at or before x.
-fn Axis.mark_before(self, x: Edge) -> Size { @marks.partition_point(mark => mark.at <= x) - 1 }
+fn Axis.mark_before(self, x: Edge) -> Int { @marks.partition_point(mark => mark.at <= x) - 1 }
 
 // The `sum_before` of the corners that are past a mark, leaving out any whose y is over `max_y`.
 fn Axis.sum_past(self, mark: Mark, x: Edge, y: Edge, max_y: Edge) -> i128 {
@@ -137,7 +152,7 @@ pub fn Field.new(take boxes: Boxes) -> Field {
 }
 
 // The field's sum over the points that are before both x and y.
-fn Field.sum_before(self, x: Edge, y: Edge) -> Quantity {
+fn Field.sum_before(self, x: Edge, y: Edge) -> Int {
   (column, row) = (@columns.mark_before(x), @rows.mark_before(y))
   (left, top) = (@columns.marks[column], @rows.marks[row])
   Int(
@@ -147,7 +162,7 @@ fn Field.sum_before(self, x: Edge, y: Edge) -> Quantity {
   )
 }
 
-pub fn Field.sum_over(self, square: Cell) -> Quantity {
+pub fn Field.sum_over(self, square: Cell) -> Int {
   (right, bottom) = (square.x + square.side, square.y + square.side)
   (@sum_before(right, bottom) - @sum_before(right, square.y))
     - (@sum_before(square.x, bottom) - @sum_before(square.x, square.y))
@@ -156,18 +171,28 @@ pub fn Field.sum_over(self, square: Cell) -> Quantity {
 // Splits a cell that holds the field's sum, and gives each quarter its own.
 pub fn Field.quarters(self, whole: Cell) -> [Cell; 4] {
   require whole.side > 1
-
-  half = whole.side / 2
-  sums = arrays.map([0, half, whole.side], down => {
-    arrays.map([0, half, whole.side], right => @sum_before(whole.x + right, whole.y + down))
-  })
-
-  var parts = whole.quarters()
-  for i in 0..4 {
-    (above, below, left) = (sums[i / 2], sums[i / 2 + 1], i % 2)
-    parts[i].quantity = (below[left + 1] - above[left + 1]) - (below[left] - above[left])
+  claim are_quarters(result, whole)
+  claim every part in result {
+    if @sum_over(part) returns sum { part.quantity == sum }
   }
 
+  // The quarters share corners, so this takes 9 sums and not 16.
+  half = whole.side / 2
+  top = @halves_above(whole, whole.y)
+  middle = @halves_above(whole, whole.y + half)
+  bottom = @halves_above(whole, whole.y + whole.side)
+
+  var parts = whole.quarters()
+  parts[0].quantity = middle.0 - top.0
+  parts[1].quantity = middle.1 - top.1
+  parts[2].quantity = bottom.0 - middle.0
+  parts[3].quantity = bottom.1 - middle.1
   if join(parts) != whole { panic("a cell holds the field's sum") }
   parts
+}
+
+// The sums over the points before y, in the left half of the square's columns and in the right.
+fn Field.halves_above(self, square: Cell, y: Edge) -> (Int, Int) {
+  middle = @sum_before(square.x + square.side / 2, y)
+  (middle - @sum_before(square.x, y), @sum_before(square.x + square.side, y) - middle)
 }

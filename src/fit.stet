@@ -6,11 +6,11 @@
 import ./adapt { Batch, Sweep, Tally, merge_next }
 import ./field { Field }
 import ./mesh { Mesh, start_of }
-import ./rules { Ripple, Threshold, is_sharp }
+import ./rules { Ripple, Split, Threshold, is_sharp }
 
 pub type Fitter {
-  field: Field,
-  threshold: Threshold,
+  pub readonly field: Field,
+  pub readonly threshold: Threshold,
   to_split: Sweep,
   to_merge: Sweep,
   pub readonly tally: Tally,
@@ -24,6 +24,16 @@ pub fn Fitter.start(
   threshold: Threshold,
   max_behind: Size = 1 << 16,
 ) -> Fitter {
+  claim if succeeds {
+    identical(result.field, old field) and result.threshold == threshold
+  }
+
+  // The first commit changes nothing but quantities, and follows a pass that left out no cell.
+  claim never uses Mesh.split
+  claim never uses Mesh.merge
+  claim before Mesh.set_quantity(_, cell, quantity) { quantity == (old field).sum_over(cell) }
+  claim before Mesh.commit(_, _) { last load returned true }
+
   earlier_commits = target.commit_number()
 
   // One pass lowers every cell that holds too much, and then there's room to raise the rest.
@@ -44,6 +54,8 @@ pub fn Fitter.start(
 // Sets each cell to the field's sum. Returns false if it left any out because, with the old
 // quantities that were still in other cells, the total wouldn't have fit.
 fn load(edit target: Mesh, field: Field) -> Bool {
+  claim before Mesh.set_quantity(_, cell, quantity) { quantity == field.sum_over(cell) }
+
   var at = 0, is_whole = true
   while at < target.summary.levels.curve_length() {
     cell = target.cell_on_curve(at)
@@ -60,8 +72,27 @@ fn load(edit target: Mesh, field: Field) -> Bool {
   is_whole
 }
 
+spec fn follows(split: Split, field: Field, threshold: Threshold) -> Bool {
+  split.parts == field.quarters(split.whole) and is_judged_by(split.reason, field, threshold)
+}
+
+spec fn is_judged_by(ripple: Ripple, field: Field, threshold: Threshold) -> Bool {
+  ripple.threshold == threshold
+    and if ripple.uneven_parts is some(parts) {
+      parts == field.quarters(ripple.waiting[0])
+    } else {
+      true
+    }
+}
+
 // Takes up to `batch` steps, and commits them. Returns false if there's no more to do.
 pub fn Fitter.commit_batch(edit self, edit target: Mesh, batch: Batch) -> Bool {
+  claim identical(@field, old @field), @threshold == old @threshold
+  claim target.summary.total == old target.summary.total
+  claim before Mesh.split(_, split) { follows(split, old @field, old @threshold) }
+  claim before Mesh.merge(_, merge) { merge.threshold == old @threshold }
+  claim never uses Mesh.set_quantity
+
   earlier_commits = target.commit_number()
   var steps = 0
   while steps < batch and (@split_one(edit target) or @merge_one(edit target)) { steps += 1 }
@@ -73,8 +104,14 @@ pub fn Fitter.commit_batch(edit self, edit target: Mesh, batch: Batch) -> Bool {
 
 // Returns false if no cell needs to be split.
 fn Fitter.split_one(edit self, edit target: Mesh) -> Bool {
+  claim identical(@field, old @field), @threshold == old @threshold
+  claim target.summary.total == old target.summary.total
+  claim before Mesh.split(_, split) { follows(split, old @field, old @threshold) }
+
   var ripple = @next_ripple(edit target) else return false
   loop {
+    invariant is_judged_by(ripple, @field, @threshold) and ripple.is_required_by(target.known)
+
     // In this order, the ripple spreads to the first larger cell on the curve.
     around = target.neighbors(ripple.waiting[ripple.waiting.size - 1]).sorted_by(start_of)
     split = ripple.advance(around, @field) else continue
@@ -98,6 +135,12 @@ fn Fitter.split_one(edit self, edit target: Mesh) -> Bool {
 }
 
 fn Fitter.next_ripple(edit self, edit target: Mesh) -> Ripple? {
+  claim identical(@field, old @field), @threshold == old @threshold
+  claim target.is_only_read_since(old target)
+  claim if succeeds and result is some(ripple) {
+    is_judged_by(ripple, @field, @threshold) and ripple.is_required_by(target.known)
+  }
+
   while @to_split.next(edit target) is some(cell) {
     if cell.side == 1 { continue }
     ripple = Ripple.start_if_uneven(cell, @field, @threshold)

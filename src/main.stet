@@ -242,6 +242,7 @@ fn adapt_fully(folder: Path, options: Adapt, sizes: Sizes) {
   claim before mesh.Mesh.split(_, split) { split.reason.threshold == options.threshold }
   claim before mesh.Mesh.merge(_, merge) { merge.threshold == options.threshold }
   claim never uses mesh.Mesh.set_quantity
+  claim before mesh.Mesh.split(_, split) { adapt.uses_no_field(split) }
 
   var target = mesh.open_to_write(folder, sizes)
   var adapter = Adapter.new(edit target, options.threshold)
@@ -250,6 +251,27 @@ fn adapt_fully(folder: Path, options: Adapt, sizes: Sizes) {
 }
 
 fn fit_fully(folder: Path, input: Path?, options: Fit, sizes: Sizes) {
+  // It reads its input by the same rules as apply, before the first of its commits.
+  claim before mesh.Mesh.commit(_, _) { changes.add_box_line never failed }
+  claim before mesh.Mesh.commit(_, _) { last io.Reader.read_line returned none }
+  claim before mesh.Mesh.commit(_, _) {
+    not options.require_end
+      or any changes.add_box_line(_, _, line) returned _ { line.cut('#').0.trim() == "end".bytes }
+  }
+
+  claim before mesh.Mesh.commit(_, _) {
+    any mesh.open_to_write(_, _) returned opened {
+      options.if_commit is none or options.if_commit == opened.commit_number()
+    }
+  }
+
+  claim mesh.open_to_write.calls.size <= 1
+
+  // Every step is decided by the threshold that was asked for, and no commit records a ripple.
+  claim before mesh.Mesh.split(_, split) { split.reason.threshold == options.threshold }
+  claim before mesh.Mesh.merge(_, merge) { merge.threshold == options.threshold }
+  claim before mesh.Mesh.commit(_, ripple_start) { ripple_start is none }
+
   var lines = io.reader_or_stdin(input)
   var target = mesh.open_to_write(folder, sizes)
   check_commit(target, options.if_commit)

@@ -85,7 +85,14 @@ spec fn is_sharp_beside(cell: Cell, other: Cell, threshold: Int) -> Bool {
 
 // Whether two of a cell's quarters differ by more than the threshold.
 fn are_uneven(parts: [Cell; 4], threshold: Threshold) -> Bool {
+  claim result == differ_by_over(parts, threshold)
+
   parts.any(a => parts.any(b => a.quantity - b.quantity > threshold))
+}
+
+spec fn differ_by_over(parts: [Cell; 4], threshold: Int) -> Bool {
+  (a, b, c, d) = (parts[0].quantity, parts[1].quantity, parts[2].quantity, parts[3].quantity)
+  max(max(a, b), max(c, d)) - min(min(a, b), min(c, d)) > threshold
 }
 
 // The cells that are waiting to be split. The threshold requires the first. Each of the others is a
@@ -113,7 +120,7 @@ pub spec fn Ripple.is_required_by(self, cells: [Cell]) -> Bool {
 
 spec fn Ripple.has_cause_among(self, first: Cell, cells: [Cell]) -> Bool {
   match @uneven_parts {
-    some(parts) => are_quarters(parts, first) and are_uneven(parts, @threshold)
+    some(parts) => are_quarters(parts, first) and differ_by_over(parts, @threshold)
     none => is_sharp_among(first, cells, @threshold)
   }
 }
@@ -125,6 +132,8 @@ pub fn Ripple.start(cell: Cell, around: [Cell], threshold: Threshold) -> Ripple?
     ripple.waiting == [cell] and ripple.threshold == threshold and ripple.around_first == around
   }
 
+  claim if result is some(ripple) { ripple.uneven_parts is none }
+
   if cell.side == 1 or not is_sharp(cell, around, threshold) { return none }
   Ripple { waiting: [cell], threshold, around_first: proof_only(around) }
 }
@@ -133,6 +142,12 @@ pub fn Ripple.start(cell: Cell, around: [Cell], threshold: Threshold) -> Ripple?
 // threshold.
 pub fn Ripple.start_if_uneven(cell: Cell, field: Field, threshold: Threshold) -> Ripple? {
   require cell.side > 1
+  claim (result is not none) == differ_by_over(field.quarters(cell), threshold)
+  claim if result is some(ripple) {
+    ripple.waiting == [cell]
+      and ripple.threshold == threshold
+      and ripple.uneven_parts == field.quarters(cell)
+  }
 
   parts = field.quarters(cell)
   if not are_uneven(parts, threshold) { return none }
@@ -162,7 +177,12 @@ pub type Split {
 // evenly unless there's a field.
 pub fn Ripple.advance(edit self, around: [Cell], field: read Field? = none) -> Split? {
   require not @waiting.is_empty()
-  claim @threshold == old @threshold
+  claim @threshold == old @threshold, @uneven_parts == old @uneven_parts
+  claim if result is some(split) {
+    split.parts
+      == if field is some(sums) { sums.quarters(split.whole) } else { split.whole.quarters() }
+  }
+
   claim match result {
     some(split) => old @waiting == @waiting + [split.whole]
       and split.around == around
@@ -189,9 +209,10 @@ pub fn Ripple.advance(edit self, around: [Cell], field: read Field? = none) -> S
   split
 }
 
-// A split on a ripple's way leaves the rest of it just as necessary.
+// An even split on the way of a sharp cell's ripple leaves the rest of it just as necessary.
 pub proof fn ripple_outlasts_split(split: Split, rest: Ripple, before: [Cell], after: [Cell]) {
   require split.reason.is_required_by(before), rest.threshold == split.reason.threshold
+  require split.reason.uneven_parts is none, rest.uneven_parts is none
   require not rest.waiting.is_empty(), split.reason.waiting == rest.waiting + [split.whole]
   require split.parts == split.whole.quarters(), are_among(split.parts, after)
   require every cell in before { cell == split.whole or after.has(cell) }
@@ -261,4 +282,9 @@ pub proof fn merges_are_steady(whole: Cell, other: Cell, threshold: Threshold) {
   require other.side == whole.side or 2 * other.side == whole.side
   require not differs_sharply(whole, other, threshold)
   claim not differs_sharply(other, whole, threshold)
+}
+
+// Nor does a field call for the merged cell to be split again.
+pub proof fn merged_quarters_are_even(merge: Merge) {
+  claim not differ_by_over(merge.parts, merge.threshold)
 }
