@@ -48,6 +48,10 @@ fn box_of(x: Int, y: Int, w: Int, h: Int, density: Int, width: Side) -> Box {
       and density >= 0
       and is_in_area(width, x, y)
       and is_in_area(width, x + w - 1, y + h - 1))
+  claim if succeeds {
+    (result.left, result.top, result.right, result.bottom) == (x, y, x + w, y + h)
+      and result.density == density
+  }
 
   if w < 1 or h < 1 { fail Problem.empty_box }
   if not (0 <= x <= width - w and 0 <= y <= width - h) { fail Problem.box_outside }
