@@ -40,7 +40,7 @@ None.
 - A box's numbers are written as `apply`'s are, so one that doesn't fit in 64 bits is malformed. A box
   whose D is 0 still has to be inside the mesh, and at least 1 by 1.
 - The loading is a commit of its own, and isn't a step of the first batch. It takes a commit even if
-  all it does is drop a ripple. So a `fit` with `--if-commit N` that's killed after its loading is
+  all it does is drop a ripple. So a `fit` with `--if-commit N` that's killed after any commit is
   refused if it's run again with the same N.
 - `--if-commit` is judged before any line is read. An N over 2^63 - 1 is a wrong command line.
 - A commit's number counts only within one history. A copy that was changed apart, a new mesh in the

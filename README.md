@@ -11,6 +11,7 @@ differ by more than one level. The mesh lives in a folder, and needn't fit in me
     ./mesh init air --base-level 2 --max-level 6 --total 16000
     echo 'add 20 20 5000' | ./mesh apply air
     ./mesh adapt air --threshold 100
+    echo 'box 10 20 30 4 50' | ./mesh fit air --threshold 100
     ./mesh cell air 16 16
     ./mesh export air > air.csv
     ./mesh export air --format svg > air.svg
@@ -24,6 +25,7 @@ differ by more than one level. The mesh lives in a folder, and needn't fit in me
 | `init` | Makes an even grid at the base level. Level 0 is the whole area, and each level halves the side, down to at most 31. Coordinates count cells of the max level, from 0. |
 | `apply` | Reads changes from a file or standard input, and commits all of them or none. A line is `set X Y N`, `add X Y N` (N may be negative) or `move X Y TO_X TO_Y N`, and acts on the cell that covers the point. `#` begins a comment, and the input may close with a line `end`. |
 | `adapt` | Splits until every sharp cell is at the max level, and then merges all that it can. It commits every `--batch` steps (64 by default), even in the middle of a ripple. If it's killed, run it again, and it ends with the same mesh. |
+| `fit` | Reads a field from a file or standard input, sets every cell to the field's sum over its square, and then splits and merges to suit the field. `--threshold`, `--batch` and what it prints are as for `adapt`. If it's killed, run it again, and it ends with the same mesh. |
 | `cell`, `export` | Print one cell or all of them, as `x,y,side,level,quantity`, in the order of the curve. |
 | `status` | Prints the levels, the number of cells, the total, and any ripple that's unfinished. |
 | `check` | Reads every cell, and checks the cover, the total and the size rule. |
@@ -33,7 +35,33 @@ Commands that write take turns. The others can run at any time, and see one whol
 The exit code is 1 for a refusal, 2 for a wrong command line, 3 for a damaged mesh and 4 for a file
 that can't be read or written.
 
-### Feeding `apply` safely
+### Fitting a field
+
+A line `box X Y W H D` adds D to each max-level square from X to X+W−1 and from Y to Y+H−1. Boxes come
+in any order, and add up where they overlap. The field is 0 elsewhere. Each box has to be inside the
+mesh, with W and H at least 1 and D at least 0, and the field's total can't be over 2^63 − 1. One bad
+line refuses the whole field. The field replaces the old quantities, and isn't stored, so a later
+`adapt` still shares evenly.
+
+To load a grid of whole numbers, with a row to a line and commas between them, make a box of each.
+This is for a grid of up to 1024 by 1024:
+
+    ./mesh init picture --base-level 4 --max-level 10
+    awk -F, '{ for (i = 1; i <= NF; i++) print "box", i - 1, NR - 1, 1, 1, $i }
+      END { print "end" }' grid.csv | ./mesh fit picture --threshold 100 --require-end
+
+**Detail that leaves a calm cell's quarters even goes unseen.** A fine checkerboard, or the same spike
+in each quarter, counts in the cell's quantity but doesn't split it. A higher base level looks closer.
+
+The field is held in memory, and the mesh isn't. A box of any size costs up to about 400 bytes, and
+about 110 in a grid, where boxes share their corners. A million pixels of noise took 120 MB, and 3 s
+to load. Splitting down to every pixel took 3 s more, and its 5,500 commits another 12 s, which a
+larger `--batch` saves. A million boxes that shared no corners took 400 MB, and 25 s for a mesh of a
+million cells.
+
+### Feeding `apply` and `fit` safely
+
+What's said here of `apply` goes for `fit` too.
 
 `apply --if-commit N` is refused unless N is the `commits` that `status` would print when `apply`
 gets its turn to write. Use it for changes that you work out from an export, and run `status` before
@@ -54,8 +82,8 @@ taking a turn as a writer does:
     flock air cp -a air backup
 
 Don't copy it with hard links, as `cp -al` does. While mesh.pages has another hard link, `init`,
-`apply` and `adapt` refuse both folders, and the other commands still work. To part the two, copy one
-as above and then remove it.
+`apply`, `adapt` and `fit` refuse both folders, and the other commands still work. To part the two,
+copy one as above and then remove it.
 
 Linking or swapping a mesh's files under a running writer isn't covered, and can destroy both meshes.
 
@@ -70,8 +98,13 @@ density of a cell that it touches. The rounding of a split doesn't count:
 | larger | Q/4, rounded either way |
 | smaller | anything from 4Q − 3 to 4Q + 3 |
 
-A sharp cell is split in four, and its quantity is shared out evenly. Any larger neighbor is split
+`adapt` splits a sharp cell in four, and shares its quantity out evenly. Any larger neighbor is split
 first, and so are that one's larger neighbors: this is the **ripple**.
+
+`fit` gives each quarter the field's sum over it. A cell needs a split if it's sharp, or if it's
+**uneven**: the field's sums over two of its quarters differ by more than the threshold. `fit` takes
+the first such cell on the curve, and while the cell in hand touches a larger one, takes the first of
+those instead. It splits only the last, and then judges afresh, so it never has an unfinished ripple.
 
 Four quarters are merged if none is sharp, and the merged cell would be neither sharp nor two levels
 from a neighbor. Cells of the base level are never merged.
@@ -82,8 +115,8 @@ The cells are in a B+ tree of checksummed 4 KB pages, in Z-order. A commit write
 pages, syncs them, and then replaces a small head file, so a crash needs no recovery. Each link to a
 page has a stamp that's part of the page's checksum, so a page from another history doesn't pass.
 
-A mesh of 17 million cells took 310 MB. On it, `init` took 4 s, `export` 1 s, `check` 11 s and an
-`adapt` of 190,000 splits 25 s, each in under 25 MB of memory.
+A mesh of 17 million cells took 310 MB. On it, `init` took 4 s, `export` 1 s, `check` 11 s, an
+`adapt` of 190,000 splits 25 s, and a `fit` of one box 55 s, each in under 25 MB of memory.
 
 ## What's proved, and what's tested
 
@@ -98,17 +131,26 @@ Proved, on that footing:
 - Looking up a point gives a cell that covers it, and looking up a cell's neighbors misses none.
 - `adapt` splits only a sharp cell, or one that a chain of ever larger neighbors links to a sharp
   cell. That's judged on the mesh as it is at that split, by this run's threshold and the table.
-- `adapt` merges four quarters only if the rule above allows it, on this mesh and at this threshold.
+- `fit` splits only a sharp or uneven cell, or one that such a chain links to one, judged in the
+  same way. The quantities that it loads, and those of a split's quarters, are what it has worked
+  out as the field's sums over those squares. Working out the sums, and loading every cell, are only
+  tested.
+- `adapt` and `fit` merge four quarters only if the rule above allows it, on this mesh and at this
+  threshold. No two of those differ by more than the threshold.
 - Once a line has been parsed, `set`, `add` and `move` change just the cells at their points, by the
   amounts given, and the total by just that much.
 
 Also proved:
 - The curve visits each point once.
 - A commit saves the head only after a sync of the pages, and writes no page after that sync.
-- `apply` commits only when it has read all of its input, and never after a refused line.
-- With `--require-end`, `apply` commits only if it was given a line that's `end`, apart from spaces
+- `apply` and `fit` commit only when they have read all of their input, and never after a refused
+  line.
+- With `--require-end`, they commit only if they were given a line that's `end`, apart from spaces
   and a comment.
-- With `--if-commit N`, `apply` commits only if the mesh was at commit N when it opened it to write.
+- With `--if-commit N`, they commit only if the mesh was at commit N when they opened it to write.
+- The checks of a box, and of the field's total, refuse just what breaks the limits above. That each
+  line goes through them is only tested.
+- No commit by `fit` records an unfinished ripple.
 - A command opens its folder just once, and reaches the mesh's files only through that.
 - No command opens a file to write, or saves the head, until it has its turn and has then seen that
   mesh.pages has no other hard link.
@@ -121,6 +163,11 @@ Only tested:
 - `adapt` misses no split or merge, and gives the same mesh however often it's stopped. It's compared
   with a slow model down to level 31. With stops, that's down to level 4, and the cover, the total
   and the size rule are checked after each commit.
+- A field's sum over a square is right. It's compared with a plain sum over the boxes, down to level
+  31 and up to the largest total.
+- `fit` parses its lines correctly, takes just the steps above in their order, and gives the same mesh
+  however often it's stopped. Each commit is compared with a slow model, at level 4 for random fields
+  and at level 31 for a spike. Afterward, neither the same `fit` nor `adapt` changes anything.
 - `apply` parses its lines correctly, and gives the right reason for a refusal. It's compared with
   the model too. Input that's cut at any byte before its `end` is refused with `--require-end`, and
   so is any change after `end`. No mix of line endings hides a change.
@@ -136,5 +183,6 @@ Only tested:
   a reader may need it.
 
 Checked at run time: each page's checksum as it's read, that the head matches the root page, that
-every stored cell is a square of the grid, and that the cells which a step replaces are in the tree
-and cover the same stretch of the curve as the new ones.
+every stored cell is a square of the grid, that the cells which a step replaces are in the tree
+and cover the same stretch of the curve as the new ones, and that the quarters which `fit` works out
+add up to their cell.
