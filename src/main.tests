@@ -1067,7 +1067,10 @@ test "whatever fails, fit leaves the old mesh or the field's sums, and can finis
     power_loss()
     result = simulate(except: [left_out], () => run_command(fit_in_small_commits))
     expect output("check m") == "ok\n" and not output("status m").contains("unfinished")
-    expect output("export m") == before or holds_patches(output("export m"))
+
+    // This is read once, since a later power cut may still undo the commit of a killed run.
+    exported = output("export m")
+    expect exported == before or holds_patches(exported)
     if result.exit_code != 0 { _ = output(fit_in_small_commits) }
 
     power_loss()
