@@ -1,7 +1,10 @@
 # Notes
 
 ## Open questions about the spec
-None.
+- With `adapt --within`, what should happen to a sharp cell inside whose ripple would reach a cell
+  outside? The ticket has it split, but that would break rule 1 or rule 13. So it's left whole and
+  sharp, and by rule 4 none of its ripple is made. Nothing that's printed tells of such cells, since
+  the four lines are to stay as they were. Should they be reported?
 
 ## Rules that must always hold
 1. Cells that touch never differ by more than one level, even after a kill in mid-ripple.
@@ -19,6 +22,10 @@ None.
 11. In every commit that `fit` makes, each cell holds exactly the field's sum over its square.
 12. A killed `fit`, run again, ends with the same mesh. After a finished one, neither the same `fit`
     nor `adapt` at that threshold changes anything.
+13. `adapt --within` never splits, merges or changes the quantity of a cell that's outside its
+    rectangle, even if it's killed.
+14. A killed `adapt`, run again with the same options, ends with the same mesh. After a finished one,
+    the same command changes nothing.
 
 ## Other rules that a user would notice
 - Cells that meet only at a corner touch.
@@ -31,6 +38,8 @@ None.
 - In `init` and `adapt`, a split's remainder goes to its first quarters on the curve.
 - Sharp cells are split in the order of the curve. So where two equal cells differ by only 1 to 3
   more than the threshold, splitting the first can leave the second calm, and unsplit.
+- The numbers of `--within` are written as other options' are, so `+5` and `05` are 5. A rectangle
+  whose numbers each fit in 64 bits is a right command line, even if X + W doesn't fit.
 - The total may not go over 2^63 - 1, and no cell may go below 0, at any line of an `apply`.
 - `apply` never splits or merges, and a split doesn't remember where in a cell quantity was added.
   To follow a fine shape, use `fit`.
@@ -53,8 +62,10 @@ None.
   read the same mesh, but mustn't write to it, or both wait for ever.
 - Blank space in a line is spaces, tabs, form feeds and CRs.
 - An `apply` that commits drops an unfinished ripple, even if it has no lines. A refused `apply`
-  or `fit` leaves it. An `adapt` drops it if its threshold no longer calls for it. The mesh is valid
-  all the same, but cells may stay split with nothing to require it until the next `adapt` or `fit`.
+  or `fit` leaves it, and so does an `adapt` whose rectangle is refused. An `adapt` drops it if its
+  threshold no longer calls for it, or if it began at a cell outside `--within`, or the rest of it
+  would split one. The mesh is valid all the same, but cells may stay split with nothing to require
+  it until the next `adapt` or `fit` that takes them in.
 - If saving the head fails, the message says that the commit may or may not have been saved. The
   count of commits in `status` tells which.
 - While any reader is open, old pages aren't reused, so the file grows with each commit. Free pages
