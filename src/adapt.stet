@@ -4,11 +4,16 @@
 // The next ripple always starts at the first sharp cell on the curve, and a commit records the one
 // that's under way. Once no cell is sharp, the next merge is always the first that's allowed. So
 // the result doesn't depend on where the commits fall, or on a kill.
+//
+// With a rectangle, a sharp cell is passed over if it's outside, or if its ripple would reach a
+// cell that is. No later step can free it: each cell on the way has a larger neighbor that stays,
+// and a smaller one that keeps it from merging.
 import sorted { SortedSet }
 import ./cell { Cell, join }
 import ./curve { Position }
 import ./guarantees { are_among }
 import ./mesh { Mesh, start_of }
+import ./rectangle { Rectangle, is_inside }
 import ./rules { Merge, Ripple, Split, Threshold }
 
 pub type Batch = Int where it >= 1
@@ -22,6 +27,7 @@ pub data Tally {
 
 pub type Adapter {
   pub readonly threshold: Threshold,
+  pub readonly within: Rectangle?,
   ripple: Ripple?,
   to_split: Sweep = Sweep {},
   to_merge: Sweep = Sweep {},
@@ -44,13 +50,13 @@ pub spec fn uses_no_field(split: Split) -> Bool {
   split.reason.uneven_parts is none and split.parts == split.whole.quarters()
 }
 
-// Takes up any ripple that an earlier run left, if this threshold still calls for it.
-pub fn Adapter.new(edit target: Mesh, threshold: Threshold) -> Adapter {
+// Takes up any ripple that an earlier run left, if this run could have started it.
+pub fn Adapter.new(edit target: Mesh, threshold: Threshold, within: Rectangle? = none) -> Adapter {
   claim if succeeds { result.threshold == threshold and result.fits(target) }
 
-  at = target.summary.ripple_start else return Adapter { threshold, ripple: none }
+  at = target.summary.ripple_start else return Adapter { threshold, within, ripple: none }
   cell = target.cell_on_curve(at)
-  Adapter { threshold, ripple: Ripple.start(cell, target.neighbors(cell), threshold) }
+  Adapter { threshold, within, ripple: ripple_from(edit target, cell, threshold, within) }
 }
 
 // Takes up to `batch` steps, and commits them. Returns false if there's no more to do.
@@ -92,6 +98,8 @@ fn Adapter.split_one(edit self, edit target: Mesh) -> Bool {
 
     around = target.neighbors(ripple.waiting[ripple.waiting.size - 1])
     split = ripple.advance(around) else continue
+    if not is_inside(split.whole, @within) { panic("the ripple was found to stay inside") }
+
     spec known_before = target.known
     target.split(split)
 
@@ -118,21 +126,51 @@ fn Adapter.next_ripple(edit self, edit target: Mesh) -> Ripple? {
   claim if succeeds and result is some(ripple) { is_needed(ripple, target, @threshold) }
 
   while @to_split.next(edit target) is some(cell) {
-    if cell.side == 1 { continue }  // It can't be split, so its neighbors needn't be looked up.
-    if Ripple.start(cell, target.neighbors(cell), @threshold) is some(ripple) { return ripple }
+    if ripple_from(edit target, cell, @threshold, @within) is some(ripple) { return ripple }
   }
 
   none
 }
 
+// Returns none unless the cell is sharp, and can be split with no split of a cell outside.
+fn ripple_from(edit target: Mesh, cell: Cell, threshold: Threshold, within: Rectangle?) -> Ripple? {
+  // These can't be split, so their neighbors needn't be looked up.
+  if cell.side == 1 or not is_inside(cell, within) { return none }
+
+  ripple = try Ripple.start(cell, target.neighbors(cell), threshold)
+  if within is some(rectangle) and not stays_inside(edit target, cell, rectangle) { return none }
+  ripple
+}
+
+// Whether every cell that this one's ripple would split is inside. That's settled before the first
+// split, since nothing requires the splits of a ripple that can't be finished.
+fn stays_inside(edit target: Mesh, first: Cell, rectangle: Rectangle) -> Bool {
+  var reached: List<Cell> = [first], done = 0
+  while reached.get(done) is some(cell) {
+    if not is_inside(cell, rectangle) { return false }
+    for other in target.neighbors(cell) {
+      if other.side > cell.side { reached.push_unique(other) }
+    }
+
+    done += 1
+  }
+
+  true
+}
+
 fn Adapter.merge_one(edit self, edit target: Mesh) -> Bool {
-  has_merged = merge_next(edit target, edit @to_merge, @threshold)
+  has_merged = merge_next(edit target, edit @to_merge, @threshold, @within)
   @tally.merges += Int(has_merged)
   has_merged
 }
 
 // Returns false if no cells can be merged. The sweep looks at each four by way of the first.
-pub fn merge_next(edit target: Mesh, edit to_merge: Sweep, threshold: Threshold) -> Bool {
+pub fn merge_next(
+  edit target: Mesh,
+  edit to_merge: Sweep,
+  threshold: Threshold,
+  within: Rectangle? = none,
+) -> Bool {
   while to_merge.next(edit target) is some(first) {
     if first.side >= target.summary.levels.base_side() { continue }
     start = start_of(first)
@@ -146,6 +184,8 @@ pub fn merge_next(edit target: Mesh, edit to_merge: Sweep, threshold: Threshold)
     }
 
     whole = join(parts) else continue
+    if not parts.all(part => is_inside(part, within)) { continue }
+
     around = target.neighbors(whole)
     merge = Merge.of(parts, around, threshold) else continue
     target.merge(merge)

@@ -5,7 +5,9 @@ import ./audit
 import ./changes
 import ./forge { committed_squares, tiny }
 import ./mesh { Levels }
-import ./model as plain { Model, Square, covers_once, is_gentle, random_point }
+import ./model as plain {
+  Model, Square, Window, covers_once, is_gentle, keeps_outside, random_point, random_window,
+}
 
 with Fs, Disk, FileInfo, FileControl = FakeDisk.new()
 
@@ -19,9 +21,16 @@ fn set(x: Int, y: Int, quantity: Int) {
 data Outcome { is_done: Bool, tally: Tally }
 
 // Runs adapt, and drops it after some commits as a kill would.
-fn adapt_for(commits: Int, threshold: Int, batch: Int, after_commit: fn()) -> Outcome {
+fn adapt_for(
+  commits: Int,
+  threshold: Int,
+  batch: Int,
+  after_commit: fn(),
+  within: Window? = none,
+) -> Outcome {
   var target = mesh.open_to_write("m", tiny)
-  var adapter = Adapter.new(edit target, threshold)
+  rectangle = within.map(it => Rectangle { x: it.x, y: it.y, width: it.width, height: it.height })
+  var adapter = Adapter.new(edit target, threshold, rectangle)
   earlier_commits = target.commit_number()
   for _ in 0..commits {
     has_more = adapter.commit_batch(edit target, batch)
@@ -33,8 +42,8 @@ fn adapt_for(commits: Int, threshold: Int, batch: Int, after_commit: fn()) -> Ou
   Outcome { is_done: false, tally: adapter.tally }
 }
 
-fn adapt_fully(threshold: Int) -> Tally {
-  adapt_for(1_000_000, threshold, 64, () => {}).tally
+fn adapt_fully(threshold: Int, within: Window? = none) -> Tally {
+  adapt_for(1_000_000, threshold, 64, () => {}, within).tally
 }
 
 // Changes and adapts a mesh several times, with kills, and returns the model that it has matched.
@@ -129,7 +138,7 @@ test "adapt matches the model down to level 31, with long ripples" {
 }
 
 // Returns the mesh after each step of an adapt that's restarted after every so many.
-fn history(seed: u64, steps_in_a_run: Int) -> List<List<Square>> {
+fn history(seed: u64, steps_in_a_run: Int, within: Window? = none) -> List<List<Square>> {
   var rng = random.new(seed), meshes = List<List<Square>>()
   io.remove_tree("m")
   mesh.create("m", Levels { base: 1, max: 4 }, 0, tiny)
@@ -138,7 +147,7 @@ fn history(seed: u64, steps_in_a_run: Int) -> List<List<Square>> {
     while not adapt_for(steps_in_a_run, threshold, 1, () => {
       squares = committed_squares()
       if meshes.last() != squares { meshes.push(squares) }
-    }).is_done {}
+    }, within).is_done {}
   }
 
   meshes
@@ -183,8 +192,9 @@ test "an even spread is never split, even by the lowest threshold" (total: Size)
   expect adapt_fully(1) == Tally {}
 }
 
-test "the longest ripple crosses every level, and is valid after each of its steps" {
-  // This leaves a staircase of three cells at each level, down to a corner of the area.
+// This leaves a staircase of three cells at each level, down to a corner of the area. The cell at
+// (2, 2) is sharp at a threshold of 999, and its ripple takes in every step.
+fn make_staircase() {
   mesh.create("m", Levels { base: 1, max: 31 }, 0, tiny)
   for _ in 1..30 {
     set(0, 0, 1000)
@@ -195,6 +205,10 @@ test "the longest ripple crosses every level, and is valid after each of its ste
   expect committed_squares().size == 91
 
   set(2, 2, 1000)
+}
+
+test "the longest ripple crosses every level, and is valid after each of its steps" {
+  make_staircase()
   outcome = adapt_for(87, 999, 1, () => {
     var source = mesh.open_to_read("m", tiny)
     audit.check(edit source)
@@ -203,4 +217,97 @@ test "the longest ripple crosses every level, and is valid after each of its ste
 
   expect outcome.tally == Tally { size_rule_splits: 87, commits: 87 }
   expect adapt_for(1, 999, 1, () => {}).tally == Tally { threshold_splits: 1, commits: 1 }
+}
+
+test "the longest ripple isn't begun unless even its farthest cells are inside" {
+  set_time_limit(120s)
+  make_staircase()
+  var model = Model { squares: committed_squares(), base_side: 1 << 30 }
+  half = 1 << 30
+  expect adapt_fully(999, Window { x: 0, y: 0, width: half, height: half }) == Tally {}
+
+  // The cells at (4, 0) and (0, 4) are sharp too, and their ripples keep to one edge of the area.
+  (width, height) = each((half + 1, half), (half, half + 1), (half + 1, half + 1))
+  window = Window { x: 0, y: 0, width, height }
+  _ = adapt_fully(999, window)
+  model.adapt(999, window)
+  expect committed_squares() == model.squares
+  expect (model.square_at(2, 2).side == 1) == (width > half and height > half)
+}
+
+// Adapts one part of a mesh after another, with kills. Returns the model that it has matched, and
+// how many of the runs left a sharp cell inside.
+fn compare_parts_with_model(seed: u64) -> (Model, Int) {
+  var rng = random.new(seed), tallies = List<Tally>(), held_back = 0
+  mesh.create("m", Levels { base: 1, max: 4 }, rng.below(300), tiny)
+  var model = Model { squares: committed_squares(), base_side: 8 }
+  for _ in 0..10 {
+    scale = [4, 40, 400][rng.below(3)]
+    for _ in 0..rng.below(4) {
+      (x, y, quantity) = (rng.below(16), rng.below(16), rng.below(4 * scale))
+      set(x, y, quantity)
+      model.set(x, y, quantity)
+    }
+
+    threshold = 1 + rng.below(scale)
+    window = random_window(edit rng, 16)
+    var earlier = copy model.squares
+    loop {
+      outcome = adapt_for(1 + rng.below(6), threshold, 1 + rng.below(5), () => {
+        squares = committed_squares()
+        expect is_gentle(squares) and covers_once(squares, 16)
+        expect keeps_outside(earlier, squares, window)
+        earlier = squares
+      }, window)
+
+      tallies.push(outcome.tally)
+      if outcome.is_done { break }
+    }
+
+    model.adapt(threshold, window)
+    expect committed_squares() == model.squares
+    expect adapt_fully(threshold, window) == Tally {}
+    held_back += Int(model.has_sharp_inside(threshold, window))
+  }
+
+  expect tallies.sum(tally => tally.threshold_splits) == model.threshold_splits
+  expect tallies.sum(tally => tally.size_rule_splits) == model.size_rule_splits
+  expect tallies.sum(tally => tally.merges) == model.merges
+  (model, held_back)
+}
+
+test "however often it's stopped, adapt matches the model in a part, and keeps the rest" (
+  seed: u64,
+) {
+  set_time_limit(120s)
+  _ = compare_parts_with_model(seed)
+}
+
+test "the comparison of parts reaches ripples, merges and cells that are held back" {
+  (model, held_back) = compare_parts_with_model(1)
+  expect model.threshold_splits > 10 and model.size_rule_splits > 3 and model.merges > 3
+  expect held_back > 0
+}
+
+test "a rectangle over the whole mesh changes neither the steps nor their order" (seed: u64) {
+  set_time_limit(120s)
+  expect history(seed, 3, Window { x: 0, y: 0, width: 16, height: 16 }) == history(seed, 1_000_000)
+}
+
+test "whatever ripple an earlier run left, no commit touches a cell outside" (seed: u64) {
+  set_time_limit(120s)
+  var rng = random.new(seed)
+  mesh.create("m", Levels { base: 1, max: 4 }, 0, tiny)
+  for _ in 0..20 {
+    set(rng.below(16), rng.below(16), rng.below(1000))
+    threshold = 1 + rng.below(1000)
+    _ = adapt_for(1 + rng.below(3), threshold, 1, () => {})
+
+    window = random_window(edit rng, 16)
+    before = committed_squares()
+    _ = adapt_for(1 + rng.below(3), threshold, 1, () => {
+      squares = committed_squares()
+      expect is_gentle(squares) and keeps_outside(before, squares, window)
+    }, window)
+  }
 }

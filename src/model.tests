@@ -12,6 +12,31 @@ pub data Model {
   merges: Int = 0,
 }
 
+// The option `--within X,Y,W,H`.
+pub data Window { x: Int, y: Int, width: Int, height: Int }
+
+const everywhere = Window { x: 0, y: 0, width: 1 << 31, height: 1 << 31 }
+
+pub fn is_outside(square: Square, window: Window) -> Bool {
+  max(square.x, window.x) > min(square.x + square.side - 1, window.x + window.width - 1)
+    or max(square.y, window.y) > min(square.y + square.side - 1, window.y + window.height - 1)
+}
+
+pub fn random_window(edit rng: random.Rng, area_width: Int) -> Window {
+  (a, b) = (random_point(edit rng, area_width), random_point(edit rng, area_width))
+  Window {
+    x: min(a.0, b.0),
+    y: min(a.1, b.1),
+    width: (a.0 - b.0).abs() + 1,
+    height: (a.1 - b.1).abs() + 1,
+  }
+}
+
+// Every square that was outside is still there, with the same quantity.
+pub fn keeps_outside(before: [Square], after: [Square], window: Window) -> Bool {
+  before.all(square => not is_outside(square, window) or after.has(square))
+}
+
 pub fn Model.whole(width: Int, base_side: Int, quantity: Int = 0) -> Model {
   var model = Model { squares: [Square { x: 0, y: 0, side: width, quantity }], base_side }
   while model.squares.find_where(it => it.side > base_side) is some(index) {
@@ -76,15 +101,31 @@ pub fn Model.set(edit self, x: Int, y: Int, quantity: Int) {
   }
 }
 
-pub fn Model.adapt(edit self, threshold: Int) {
-  while @split_first(threshold) or @merge_first(threshold) {}
+pub fn Model.adapt(edit self, threshold: Int, within: Window? = none) {
+  window = within else everywhere
+  while @split_first(threshold, window) or @merge_first(threshold, window) {}
 }
 
-fn Model.split_first(edit self, threshold: Int) -> Bool {
-  sharp = copy @squares.first_where(it => it.side > 1 and is_sharp(it, @squares, threshold))
-  @split(sharp else return false)
-  @threshold_splits += 1
-  true
+// It tries each sharp square on a copy, and keeps the first split that harms nothing outside.
+fn Model.split_first(edit self, threshold: Int, window: Window) -> Bool {
+  for square in copy @squares {
+    if square.side == 1 or not is_sharp(square, @squares, threshold) { continue }
+    var trial = copy self
+    trial.split(square)
+    if not keeps_outside(@squares, trial.squares, window) { continue }
+
+    self = trial
+    @threshold_splits += 1
+    return true
+  }
+
+  false
+}
+
+pub fn Model.has_sharp_inside(self, threshold: Int, window: Window) -> Bool {
+  @squares.any(
+    it => it.side > 1 and not is_outside(it, window) and is_sharp(it, @squares, threshold)
+  )
 }
 
 pub fn Model.split(edit self, square: Square) {
@@ -112,7 +153,7 @@ pub fn Model.quarter(edit self, square: Square) {
   }
 }
 
-fn Model.merge_first(edit self, threshold: Int) -> Bool {
+fn Model.merge_first(edit self, threshold: Int, window: Window = everywhere) -> Bool {
   for index in 0..@squares.size - 3 {
     parts = copy @squares[index..index + 4]
     whole = Square { ..parts[0], side: 2 * parts[0].side, quantity: parts.sum(it => it.quantity) }
@@ -120,7 +161,7 @@ fn Model.merge_first(edit self, threshold: Int) -> Bool {
       and whole.y % whole.side == 0
       and parts.all(it => 2 * it.side == whole.side)
     if not is_square or whole.side > @base_side { continue }
-    if parts.any(it => is_sharp(it, @squares, threshold)) { continue }
+    if parts.any(it => is_outside(it, window) or is_sharp(it, @squares, threshold)) { continue }
 
     merged = copy @squares[..index] + [whole] + @squares[index + 4..]
     if is_sharp(whole, merged, threshold) or not is_gentle(merged) { continue }
