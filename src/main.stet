@@ -13,6 +13,7 @@ import ./field { Boxes, Field }
 import ./fit { Fitter }
 import ./mesh { Levels }
 import ./pager
+import ./rectangle { Rectangle }
 import ./rules { Threshold }
 import ./tree { Sizes }
 
@@ -45,6 +46,7 @@ data Apply {
 data Adapt {
   threshold: Threshold,  // a cell is sharp if it's more than this away from a neighbor
   batch: Batch = 64,     // commit after this many steps
+  within: Rectangle?,    // split and merge only cells that share a square with this rectangle
 }
 
 data Fit {
@@ -59,6 +61,7 @@ data Export {
 }
 
 Command is cli.Cli
+Adapt is cli.Cli { within as "--within X,Y,W,H" }
 Export is cli.Cli { format as "--format" }
 
 table Failure | exit_code: u8 {
@@ -70,6 +73,7 @@ table Failure | exit_code: u8 {
 // `is_cut` means that the input stops at this line, without the `end` that it needs.
 data BadLine { number: Int, problem: changes.Problem, is_cut: Bool }
 data NoEnd {}
+data RectangleOutside {}
 data WrongCommit { found: CommitNumber, expected: CommitNumber }
 
 const no_end = "the input has no `end` line"
@@ -138,6 +142,7 @@ fn run(sizes: Sizes) -> u8 {
         report(:refused, if line.is_cut { "{message}; {no_end}" } else { message })
       }
       NoEnd(_) => report(:refused, no_end)
+      RectangleOutside(_) => report(:refused, "some of the rectangle is outside the mesh")
       changes.Problem(problem) => report(:refused, problem.message)
       pager.Damaged(damage) => report(:damaged, "the mesh is damaged: {damage.what}")
       pager.InDoubt(doubt) =>
@@ -245,7 +250,9 @@ fn adapt_fully(folder: Path, options: Adapt, sizes: Sizes) {
   claim before mesh.Mesh.split(_, split) { adapt.uses_no_field(split) }
 
   var target = mesh.open_to_write(folder, sizes)
-  var adapter = Adapter.new(edit target, options.threshold)
+  if options.within is some(part) and not part.fits_in(target.width()) { fail RectangleOutside {} }
+
+  var adapter = Adapter.new(edit target, options.threshold, options.within)
   while adapter.commit_batch(edit target, options.batch) {}
   print_tally(adapter.tally)
 }

@@ -1139,3 +1139,94 @@ test "with --require-end, a field that's cut anywhere before its end changes not
     expect output("status m") == before
   })
 }
+
+const rows_after_parts = """
+  0,0,4,2,160 4,0,2,3,25 6,0,2,3,25 4,2,2,3,25 6,2,2,3,25 0,4,2,3,85 2,4,2,3,85 0,6,2,3,85
+  2,6,2,3,85 4,4,2,3,25 6,4,2,3,25 4,6,2,3,25 6,6,2,3,25 8,0,4,2,100 12,0,4,2,100 8,4,4,2,100
+  12,4,4,2,100 0,8,4,2,100 4,8,4,2,100 0,12,4,2,100 4,12,4,2,100 8,8,4,2,100 12,8,4,2,100
+  8,12,4,2,200 12,12,4,2,100
+  """
+
+test "adapt splits one part, merges another, and then takes the whole mesh" with scenarios {
+  with_tool(() => {
+    _ = output("init w --base-level 2 --max-level 4 --total 1600")
+    _ = output("apply w", input: "add 0 4 240\nadd 0 0 60\nadd 8 12 100\n")
+    expect output("adapt w --threshold 50 --batch 2 --within 2,3,4,3") == tally(5, 2, 0, commits: 4)
+    expect run_command("adapt w --threshold 50 --within 8,8,9,8")
+      == refusal("some of the rectangle is outside the mesh")
+    expect run_command("adapt w --threshold 50 --within 8,8,0,8").exit_code == 2
+    expect output("adapt w --threshold 1000 --within 1,0,5,6") == tally(0, 0, 4, commits: 1)
+    expect output("export w") == csv(rows_after_parts.words().map(row => "{row}"))
+    expect output("adapt w --threshold 50 --within 0,0,16,16") == tally(15, 2, 0, commits: 1)
+  })
+}
+
+test "a wrong --within is named, before the mesh is looked for" with scenarios {
+  value = each(
+    "",
+    "''",
+    "1,2,3",
+    "'1, 2,3,4'",
+    "-1,0,1,1",
+    "0,-1,1,1",
+    "8,8,0,8",
+    "0,0,1,9223372036854775808",
+  )
+  with_tool(() => {
+    result = run_command("adapt m --threshold 1 --within {value}")
+    expect result.exit_code == 2 and result.stdout == "" and result.stderr.contains("--within")
+  })
+}
+
+test "adapt's help shows --within, and no other command takes it" with scenarios {
+  with_tool(() => {
+    expect output("adapt --help").contains("--within X,Y,W,H")
+    _ = output("init m --base-level 1 --max-level 3")
+    for command in ["fit m --threshold 1", "apply m", "export m", "status m", "check m"] {
+      expect run_command("{command} --within 0,0,1,1").exit_code == 2
+    }
+  })
+}
+
+test "a rectangle that leaves the mesh is refused, and an unfinished ripple stays" with scenarios {
+  largest = Int.max_value()
+  with_tool(() => {
+    cut_ripple_short()
+    before = (output("status m"), output("export m"))
+    for value in ["0,0,65,64", "0,1,64,64", "64,0,1,1", "{largest},{largest},{largest},{largest}"] {
+      expect run_command("adapt m --threshold 999 --within {value}")
+        == refusal("some of the rectangle is outside the mesh")
+      expect (output("status m"), output("export m")) == before
+    }
+  })
+}
+
+test "a sharp cell stays whole, with all of its ripple, if that would reach outside"
+    with scenarios {
+  with_tool(() => {
+    prepare_ripple("m")
+    before = output("export m")
+
+    // Only the ripple's three largest cells are outside this.
+    expect output("adapt m --threshold 999 --within 0,0,16,16") == tally(0, 0, 0, commits: 0)
+    expect output("export m") == before
+    expect output("adapt m --threshold 999 --within 0,0,17,17") == tally(1, 9, 0, commits: 1)
+  })
+}
+
+test "an unfinished ripple is taken up only if it began inside, and the rest of it is inside"
+    with scenarios {
+  (value, printed) = each(
+    ("0,0,17,17", tally(1, 8, 0, commits: 1)),
+    ("2,0,30,2", tally(2, 1, 0, commits: 1)),  // These are for the sharp cell at (4, 0).
+    ("0,0,2,2", tally(0, 0, 0, commits: 1)),
+    ("2,2,2,2", tally(0, 0, 0, commits: 1)),
+  )
+  with_tool(() => {
+    cut_ripple_short()
+    expect output("adapt m --threshold 999 --within {value}") == printed
+    expect not output("status m").contains("unfinished")
+    expect output("cell m 2 2").contains("2,2,2,") == (value != "0,0,17,17")
+    expect output("adapt m --threshold 999 --within {value}") == tally(0, 0, 0, commits: 0)
+  })
+}
