@@ -1230,3 +1230,45 @@ test "an unfinished ripple is taken up only if it began inside, and the rest of 
     expect output("adapt m --threshold 999 --within {value}") == tally(0, 0, 0, commits: 0)
   })
 }
+
+// In the mesh of `prepare_ripple`, this leaves out the first four cells and the sharp one at (0,
+// 4).
+const part_in_small_commits = "adapt m --threshold 999 --batch 3 --within 4,0,60,64"
+
+test "whatever fails, adapt keeps the cells outside, and can finish its part" with scenarios {
+  set_time_limit(120s)
+
+  // These are apart for the same reason as above.
+  left_out = each(sim.FaultKind.error, :power_loss)
+  with_tool(() => {
+    prepare_ripple("m")
+    copy_mesh("m", "calm")
+    expect output(part_in_small_commits.replace(" m ", " calm ")) == tally(3, 6, 4, commits: 5)
+
+    power_loss()
+    result = simulate(except: [left_out], () => run_command(part_in_small_commits))
+    expect output("check m") == "ok\n" and total_line("m") == total_line("calm")
+    exported = output("export m")
+    for row in ["0,0,2,5,250", "2,0,2,5,250", "0,2,2,5,250", "2,2,2,5,1000", "0,4,4,4,0"] {
+      expect exported.contains("\n{row}\n")
+    }
+
+    if result.exit_code != 0 { _ = output(part_in_small_commits) }
+
+    power_loss()
+    expect output("export m") == output("export calm")
+    expect output(part_in_small_commits) == tally(0, 0, 0, commits: 0)
+  })
+}
+
+test "two adapts of different parts act as if one ran first" with scenarios {
+  with_tool(() => {
+    _ = output("init m --base-level 1 --max-level 3")
+    _ = output("apply m", input: "set 0 0 400")
+    check_concurrent(
+      "adapt m --threshold 30 --batch 2 --within 0,0,4,4",
+      "adapt m --threshold 30 --batch 2 --within 3,3,5,5",
+      reads: ["export m", "status m"],
+    )
+  })
+}

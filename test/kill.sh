@@ -50,6 +50,36 @@ done
 "$PROGRAM" adapt m --threshold 3 > /dev/null
 "$PROGRAM" export m | cmp - expected
 
+# Prints the cells that are outside the rectangle 100,100,200,500.
+outside() {
+  awk -F, 'NR > 1 && ($1 + $3 <= 100 || $1 >= 300 || $2 + $3 <= 100 || $2 >= 600)' "$1" | sort
+}
+
+# One new spike is well inside it, one is by its edge, and one is outside.
+for folder in calm m; do
+  printf 'add 150 150 90000\nadd 290 300 90000\nadd 800 800 90000\n' | "$PROGRAM" apply $folder
+done
+
+"$PROGRAM" export m > before
+outside before > kept
+part='--threshold 1 --within 100,100,200,500'
+"$PROGRAM" adapt calm $part | grep -q '^splits for the size rule [1-9]'
+"$PROGRAM" export calm > expected
+
+for round in 1 2 3 4 5 6 7 8 9 10; do
+  "$PROGRAM" adapt m $part --batch 1 > /dev/null &
+  writer=$!
+  sleep 0.02
+  kill -9 $writer 2> /dev/null || true
+  wait $writer 2> /dev/null || test $? = 137
+  "$PROGRAM" export m > after
+  verify after 366000
+  test -z "$(outside after | comm -13 - kept)"
+done
+
+"$PROGRAM" adapt m $part > /dev/null
+"$PROGRAM" export m | cmp - expected
+
 # Checks that each cell holds the sum of the boxes in the file `field`.
 verify_sums() {
   awk -F '[ ,]' '

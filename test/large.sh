@@ -9,6 +9,13 @@ set -eu
   "$PROGRAM" apply m
 total=$((1048576000 + 1048576 + 1049 * 299))
 
+# Adapting the left half keeps every cell of the right.
+right_half() { "$PROGRAM" export m | awk -F, '$1 >= 1073741824' | cksum; }
+kept=$(right_half)
+"$PROGRAM" adapt m --threshold 10 --batch 1000 --within 0,0,1073741824,2147483648 > report
+grep -q '^splits for the size rule [1-9]' report
+test "$(right_half)" = "$kept"
+
 "$PROGRAM" adapt m --threshold 10 --batch 1000 > report
 grep -q '^splits for the size rule [1-9]' report
 "$PROGRAM" status m | grep -qx "total $total"

@@ -45,6 +45,14 @@ grep -q '</svg>' wing.svg
 # It has settled.
 "$PROGRAM" adapt wing --threshold 4000 | grep -qx 'commits 0'
 
+# A tighter threshold near the wing keeps the wake's cells, as README.md shows, and settles too.
+wake() { "$PROGRAM" export wing | awk -F, 'NR > 1 && $1 >= 576'; }
+wake > kept
+"$PROGRAM" adapt wing --threshold 500 --within 0,0,576,1024 | grep -q '^splits for the threshold [1-9]'
+wake | cmp - kept
+test "$("$PROGRAM" check wing)" = ok
+"$PROGRAM" adapt wing --threshold 500 --within 0,0,576,1024 | grep -qx 'commits 0'
+
 # Runs the demo with the command $1 replaced by the shell line $2. It has to be refused.
 spoil_demo() {
   rm -r wing
