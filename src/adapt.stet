@@ -34,15 +34,17 @@ pub type Adapter {
   pub readonly tally: Tally = Tally {},
 }
 
-// Any ripple that's under way is one that this mesh needs, at this adapter's threshold.
+// Any ripple that's under way is one that this mesh needs, at this adapter's threshold, and it
+// began inside.
 pub spec fn Adapter.fits(self, target: Mesh) -> Bool {
-  if @ripple is some(ripple) { is_needed(ripple, target, @threshold) } else { true }
+  if @ripple is some(ripple) { is_needed(ripple, target, @threshold, @within) } else { true }
 }
 
-spec fn is_needed(ripple: Ripple, target: Mesh, threshold: Threshold) -> Bool {
+spec fn is_needed(ripple: Ripple, target: Mesh, threshold: Threshold, within: Rectangle?) -> Bool {
   ripple.threshold == threshold
     and ripple.uneven_parts is none
     and ripple.is_required_by(target.known)
+    and is_inside(ripple.waiting[0], within)
 }
 
 // The split is for the sake of a sharp cell, and shares evenly.
@@ -50,9 +52,20 @@ pub spec fn uses_no_field(split: Split) -> Bool {
   split.reason.uneven_parts is none and split.parts == split.whole.quarters()
 }
 
+// Both the cell that's split and the sharp one that it's split for are inside.
+pub spec fn splits_inside(split: Split, within: Rectangle?) -> Bool {
+  is_inside(split.whole, within) and is_inside(split.reason.waiting[0], within)
+}
+
+pub spec fn merges_inside(merge: Merge, within: Rectangle?) -> Bool {
+  every part in merge.parts { is_inside(part, within) }
+}
+
 // Takes up any ripple that an earlier run left, if this run could have started it.
 pub fn Adapter.new(edit target: Mesh, threshold: Threshold, within: Rectangle? = none) -> Adapter {
-  claim if succeeds { result.threshold == threshold and result.fits(target) }
+  claim if succeeds {
+    result.threshold == threshold and result.within == within and result.fits(target)
+  }
 
   at = target.summary.ripple_start else return Adapter { threshold, within, ripple: none }
   cell = target.cell_on_curve(at)
@@ -63,11 +76,13 @@ pub fn Adapter.new(edit target: Mesh, threshold: Threshold, within: Rectangle? =
 pub fn Adapter.commit_batch(edit self, edit target: Mesh, batch: Batch) -> Bool {
   proved require @fits(target)
   claim if succeeds { @fits(target) }
-  claim @threshold == old @threshold
+  claim @threshold == old @threshold, @within == old @within
   claim target.summary.total == old target.summary.total
   claim before Mesh.split(_, split) { split.reason.threshold == old @threshold }
   claim before Mesh.split(_, split) { uses_no_field(split) }
+  claim before Mesh.split(_, split) { splits_inside(split, old @within) }
   claim before Mesh.merge(_, merge) { merge.threshold == old @threshold }
+  claim before Mesh.merge(_, merge) { merges_inside(merge, old @within) }
 
   // The tally counts just the commits that the mesh does.
   claim if succeeds {
@@ -87,14 +102,15 @@ pub fn Adapter.commit_batch(edit self, edit target: Mesh, batch: Batch) -> Bool 
 fn Adapter.split_one(edit self, edit target: Mesh) -> Bool {
   proved require @fits(target)
   claim if succeeds { @fits(target) and (result or @ripple is none) }
-  claim @threshold == old @threshold
+  claim @threshold == old @threshold, @within == old @within
   claim target.summary.total == old target.summary.total
   claim before Mesh.split(_, split) { split.reason.threshold == old @threshold }
   claim before Mesh.split(_, split) { uses_no_field(split) }
+  claim before Mesh.split(_, split) { splits_inside(split, old @within) }
 
   var ripple = @ripple.take() else @next_ripple(edit target) else return false
   loop {
-    invariant is_needed(ripple, target, @threshold)
+    invariant is_needed(ripple, target, @threshold, @within)
 
     around = target.neighbors(ripple.waiting[ripple.waiting.size - 1])
     split = ripple.advance(around) else continue
@@ -123,7 +139,7 @@ fn Adapter.split_one(edit self, edit target: Mesh) -> Bool {
 
 fn Adapter.next_ripple(edit self, edit target: Mesh) -> Ripple? {
   claim target.is_only_read_since(old target)
-  claim if succeeds and result is some(ripple) { is_needed(ripple, target, @threshold) }
+  claim if succeeds and result is some(ripple) { is_needed(ripple, target, @threshold, @within) }
 
   while @to_split.next(edit target) is some(cell) {
     if ripple_from(edit target, cell, @threshold, @within) is some(ripple) { return ripple }
@@ -134,6 +150,10 @@ fn Adapter.next_ripple(edit self, edit target: Mesh) -> Ripple? {
 
 // Returns none unless the cell is sharp, and can be split with no split of a cell outside.
 fn ripple_from(edit target: Mesh, cell: Cell, threshold: Threshold, within: Rectangle?) -> Ripple? {
+  proved require target.known.has(cell)
+  claim target.is_only_read_since(old target)
+  claim if succeeds and result is some(ripple) { is_needed(ripple, target, threshold, within) }
+
   // These can't be split, so their neighbors needn't be looked up.
   if cell.side == 1 or not is_inside(cell, within) { return none }
 
@@ -145,6 +165,8 @@ fn ripple_from(edit target: Mesh, cell: Cell, threshold: Threshold, within: Rect
 // Whether every cell that this one's ripple would split is inside. That's settled before the first
 // split, since nothing requires the splits of a ripple that can't be finished.
 fn stays_inside(edit target: Mesh, first: Cell, rectangle: Rectangle) -> Bool {
+  claim target.is_only_read_since(old target)
+
   var reached: List<Cell> = [first], done = 0
   while reached.get(done) is some(cell) {
     if not is_inside(cell, rectangle) { return false }

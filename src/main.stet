@@ -249,6 +249,17 @@ fn adapt_fully(folder: Path, options: Adapt, sizes: Sizes) {
   claim never uses mesh.Mesh.set_quantity
   claim before mesh.Mesh.split(_, split) { adapt.uses_no_field(split) }
 
+  // No cell outside the rectangle is replaced, and none is the reason for a split.
+  claim before mesh.Mesh.split(_, split) { adapt.splits_inside(split, options.within) }
+  claim before mesh.Mesh.merge(_, merge) { adapt.merges_inside(merge, options.within) }
+
+  // Nothing is committed unless all of the rectangle is in the mesh.
+  claim before mesh.Mesh.commit(_, _) {
+    any mesh.open_to_write(_, _) returned opened {
+      if options.within is some(part) { part.fits_in(opened.width()) } else { true }
+    }
+  }
+
   var target = mesh.open_to_write(folder, sizes)
   if options.within is some(part) and not part.fits_in(target.width()) { fail RectangleOutside {} }
 

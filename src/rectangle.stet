@@ -1,5 +1,5 @@
 // A part of the area, as the command line names it.
-import ./cell { Cell, Side }
+import ./cell { Cell, Side, is_in_area }
 
 pub type Offset = Int where it >= 0
 pub type Length = Int where it >= 1
@@ -27,13 +27,34 @@ pub Rectangle is FromText {
   }
 }
 
+pub spec fn Rectangle.covers(self, x: Int, y: Int) -> Bool {
+  @x <= x <= @x + @width - 1 and @y <= y <= @y + @height - 1
+}
+
 // Whether all of it is in an area of this width.
 pub fn Rectangle.fits_in(self, area_width: Side) -> Bool {
+  claim never panics
+  claim result
+    == (is_in_area(area_width, @x, @y)
+      and is_in_area(area_width, @x + @width - 1, @y + @height - 1))
+
   @x <= area_width - @width and @y <= area_width - @height
 }
 
 // A cell is inside if it shares a square with the rectangle. With no rectangle, every cell is.
 pub fn is_inside(cell: Cell, within: Rectangle?) -> Bool {
+  claim never panics
+
   part = within else return true
   -cell.side < cell.x - part.x < part.width and -cell.side < cell.y - part.y < part.height
+}
+
+// The promises about outside cells rest on `is_inside`, so this says what it means in squares.
+pub proof fn inside_is_sharing_a_square(cell: Cell, part: Rectangle, x: Int, y: Int) {
+  claim if cell.covers(x, y) and part.covers(x, y) { is_inside(cell, part) }
+
+  // This is the first square that they could share.
+  spec left = max(cell.x, part.x)
+  spec top = max(cell.y, part.y)
+  claim if is_inside(cell, part) { cell.covers(left, top) and part.covers(left, top) }
 }
