@@ -11,6 +11,7 @@ differ by more than one level. The mesh lives in a folder, and needn't fit in me
     ./mesh init air --base-level 2 --max-level 6 --total 16000
     echo 'add 20 20 5000' | ./mesh apply air
     ./mesh adapt air --threshold 100
+    ./mesh adapt air --threshold 20 --within 16,16,24,8
     echo 'box 10 20 30 4 50' | ./mesh fit air --threshold 100
     ./mesh cell air 16 16
     ./mesh export air > air.csv
@@ -24,7 +25,7 @@ differ by more than one level. The mesh lives in a folder, and needn't fit in me
 |-|-|
 | `init` | Makes an even grid at the base level. Level 0 is the whole area, and each level halves the side, down to at most 31. Coordinates count cells of the max level, from 0. |
 | `apply` | Reads changes from a file or standard input, and commits all of them or none. A line is `set X Y N`, `add X Y N` (N may be negative) or `move X Y TO_X TO_Y N`, and acts on the cell that covers the point. `#` begins a comment, and the input may close with a line `end`. |
-| `adapt` | Splits until every sharp cell is at the max level, and then merges all that it can. It commits every `--batch` steps (64 by default), even in the middle of a ripple. If it's killed, run it again, and it ends with the same mesh. |
+| `adapt` | Splits until every sharp cell is at the max level, and then merges all that it can. It commits every `--batch` steps (64 by default), even in the middle of a ripple. If it's killed, run it again, and it ends with the same mesh. `--within X,Y,W,H` keeps it to one part of the mesh. |
 | `fit` | Reads a field from a file or standard input, sets every cell to the field's sum over its square, and then splits and merges to suit the field. `--threshold`, `--batch` and what it prints are as for `adapt`. If it's killed, run it again, and it ends with the same mesh. |
 | `cell`, `export` | Print one cell or all of them, as `x,y,side,level,quantity`, in the order of the curve. |
 | `status` | Prints the levels, the number of cells, the total, and any ripple that's unfinished. |
@@ -34,6 +35,24 @@ Commands that write take turns. The others can run at any time, and see one whol
 
 The exit code is 1 for a refusal, 2 for a wrong command line, 3 for a damaged mesh and 4 for a file
 that can't be read or written.
+
+### Adapting one part
+
+`adapt --within X,Y,W,H` names the max-level squares from X to X+W−1 and from Y to Y+H−1. A cell is
+**inside** if it shares a square with that rectangle, and **outside** otherwise, even if it touches the
+edge. Only cells inside are split, and quarters are merged only if all four are inside. Each new
+quarter is inside or outside by its own square. Cells outside stay as they are, but still count as
+neighbors. This refines the demo's wing, and keeps its wake:
+
+    ./mesh adapt wing --threshold 500 --within 0,0,576,1024
+
+**A sharp cell inside stays whole if its ripple would reach a cell outside,** and none of that ripple
+is made. So some cells near the rectangle's edge may be left sharp, as 13 are above, and nothing that's
+printed says so. To have them split, widen the rectangle to take in their larger neighbors.
+
+The value has no spaces, X and Y are at least 0, and W and H are at least 1. If any of the rectangle is
+outside the mesh, `adapt` is refused. The rectangle isn't stored, so give it again after a kill, or the
+whole mesh is adapted.
 
 ### Fitting a field
 
@@ -117,6 +136,7 @@ page has a stamp that's part of the page's checksum, so a page from another hist
 
 A mesh of 17 million cells took 310 MB. On it, `init` took 4 s, `export` 1 s, `check` 11 s, an
 `adapt` of 190,000 splits 25 s, and a `fit` of one box 55 s, each in under 25 MB of memory.
+`adapt --within` still reads every cell, which took 5 s.
 
 ## What's proved, and what's tested
 
@@ -137,6 +157,8 @@ Proved, on that footing:
   tested.
 - `adapt` and `fit` merge four quarters only if the rule above allows it, on this mesh and at this
   threshold. No two of those differ by more than the threshold.
+- `adapt --within` merges only quarters that are all inside, splits only for the sake of a cell that's
+  inside, and sets no quantity. That the rest of a ripple is inside too is checked at each split.
 - Once a line has been parsed, `set`, `add` and `move` change just the cells at their points, by the
   amounts given, and the total by just that much.
 
@@ -150,6 +172,8 @@ Also proved:
 - With `--if-commit N`, they commit only if the mesh was at commit N when they opened it to write.
 - The checks of a box, and of the field's total, refuse just what breaks the limits above. That each
   line goes through them is only tested.
+- A cell counts as inside just if it shares a square with the rectangle, and `adapt` commits nothing
+  unless all of the rectangle is in the mesh.
 - No commit by `fit` records an unfinished ripple.
 - A command opens its folder just once, and reaches the mesh's files only through that.
 - No command opens a file to write, or saves the head, until it has its turn and has then seen that
@@ -163,6 +187,11 @@ Only tested:
 - `adapt` misses no split or merge, and gives the same mesh however often it's stopped. It's compared
   with a slow model down to level 31. With stops, that's down to level 4, and the cover, the total
   and the size rule are checked after each commit.
+- `adapt --within` reads its rectangle correctly, begins a ripple just if all of it is inside, misses
+  no other split or merge, and gives the same mesh however often it's stopped. Afterward, the same
+  command changes nothing. It's compared with the model at level 4, where the cells outside are checked
+  after each commit, and at level 31 for the longest ripple. A rectangle over the whole mesh gives the
+  same steps as none.
 - A field's sum over a square is right. It's compared with a plain sum over the boxes, down to level
   31 and up to the largest total.
 - `fit` parses its lines correctly, takes just the steps above in their order, and gives the same mesh
@@ -184,5 +213,5 @@ Only tested:
 
 Checked at run time: each page's checksum as it's read, that the head matches the root page, that
 every stored cell is a square of the grid, that the cells which a step replaces are in the tree
-and cover the same stretch of the curve as the new ones, and that the quarters which `fit` works out
-add up to their cell.
+and cover the same stretch of the curve as the new ones, that each cell which `adapt --within` splits
+is inside, and that the quarters which `fit` works out add up to their cell.
