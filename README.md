@@ -140,46 +140,51 @@ A mesh of 17 million cells took 310 MB. On it, `init` took 4 s, `export` 1 s, `c
 
 ## What's proved, and what's tested
 
-The proofs about cells stop at the page tree. They take it that the tree returns only cells that it
-holds, and makes just the replacements that it's asked to. That is only tested.
+The proofs cover the steps that change a mesh, and the order in which a command locks, reads and
+commits. Three jobs around them are only tested, so every rule below relies on those tests:
+- Storing the cells. The proofs assume that the page tree returns only cells that it holds, and makes
+  just the changes that it's asked to. So it's tested, and not proved, that the mesh on disk is valid
+  after a kill.
+- Parsing the command line and the input, and acting on every line that's read.
+- Printing the answers, including exports.
 
-Proved, on that footing:
+Proved about cells:
 - A split, a merge or a change of quantity keeps a valid mesh valid: each point is covered once,
   touching cells are within one level, none is coarser than the base level, and the recorded count
   and total are those of the cells. After `init`, nothing else replaces a cell.
 - A split or a merge keeps the total.
 - Looking up a point gives a cell that covers it, and looking up a cell's neighbors misses none.
-- `adapt` splits only a sharp cell, or one that a chain of ever larger neighbors links to a sharp
-  cell. That's judged on the mesh as it is at that split, by this run's threshold and the table.
-- `fit` splits only a sharp or uneven cell, or one that such a chain links to one, judged in the
-  same way. The quantities that it loads, and those of a split's quarters, are what it has worked
-  out as the field's sums over those squares. Working out the sums, and loading every cell, are only
-  tested.
-- `adapt` and `fit` merge four quarters only if the rule above allows it, on this mesh and at this
-  threshold. No two of those differ by more than the threshold.
-- `adapt --within` merges only quarters that are all inside, splits only for the sake of a cell that's
-  inside, and sets no quantity. That the rest of a ripple is inside too is checked at each split.
-- Once a line has been parsed, `set`, `add` and `move` change just the cells at their points, by the
-  amounts given, and the total by just that much.
-
-Also proved:
 - The curve visits each point once.
-- A commit saves the head only after a sync of the pages, and writes no page after that sync.
+- `adapt` splits a cell only if it's sharp, or is in the ripple of a cell that's sharp. That's judged
+  at the time of the split, by this run's threshold.
+- `fit` does the same, but for cells that are sharp or uneven.
+- Any quantity that `fit` loads, or gives to a new quarter, is what it has worked out as the field's
+  sum over that square. That the sums are right, and that every cell is loaded, are only tested.
+- `adapt` and `fit` merge four quarters only if the rule above allows it, at that time and by this
+  run's threshold. So they never merge quarters that differ by more than the threshold.
+- `adapt --within` never merges a cell that's outside its rectangle, changes that cell's quantity, or
+  begins a ripple from it. That a ripple never splits a cell outside is checked before each split.
+- A cell counts as inside just if it shares a square with the rectangle.
+- `set`, `add` and `move` change just the cells at their points, by the amounts given, and the total
+  by just that much.
+
+Proved about input and commits:
 - `apply` and `fit` commit only when they have read all of their input, and never after a refused
   line.
-- With `--require-end`, they commit only if they were given a line that's `end`, apart from spaces
-  and a comment.
+- With `--require-end`, they commit only if the input had an `end` line.
 - With `--if-commit N`, they commit only if the mesh was at commit N when they opened it to write.
-- The checks of a box, and of the field's total, refuse just what breaks the limits above. That each
-  line goes through them is only tested.
-- A cell counts as inside just if it shares a square with the rectangle, and `adapt` commits nothing
-  unless all of the rectangle is in the mesh.
-- No commit by `fit` records an unfinished ripple.
+- The checks of a box, and of the field's total, refuse just what breaks the limits in "Fitting a
+  field".
+- `adapt --within` commits nothing unless all of its rectangle is in the mesh.
+- `fit` never asks a commit to record an unfinished ripple. That it clears one which `adapt` left is
+  only tested.
+- A commit syncs the page file before it saves the head, and writes no page after that sync.
 - A command opens its folder just once, and reaches the mesh's files only through that.
 - No command opens a file to write, or saves the head, until it has its turn and has then seen that
   mesh.pages has no other hard link.
-- Opening a mesh takes a lock before it reads the head, and a writer's is exclusive. A writer saves
-  the head again before it starts its work, or cuts off any page that the head counts.
+- Opening a mesh takes a lock before it reads the head, and a writer's lock is exclusive.
+- A writer saves the head again when it opens a mesh, in case the last writer died while saving it.
+  Until then, it cuts off no page that the head counts.
 
 Only tested:
 - The tree stores and finds cells correctly. It's compared with a plain list.
