@@ -56,3 +56,67 @@ is the mesh that examples/wing.sh makes.
 
 No page mentions this one: if `--within` is given twice, only the last counts, with no warning. Someone
 who names two wings that way gets one of them adapted.
+
+## 2027-01-09, second review, at eadcea0
+**Two bugs, both about waiting.** Neither loses data or gives a wrong cell.
+
+### Bugs
+1. **`fit` takes seven minutes to load scattered points into a large mesh.** These are a million
+   particles, and the mesh has README.md's 17 million cells:
+
+       awk 'BEGIN { s = 1; for (i = 0; i < 1000000; i++) {
+         s = s * 16807 % 2147483647; x = s % 65536
+         s = s * 16807 % 2147483647; print "box", x, s % 65536, 1, 1, 1 } }' > points
+       mesh init a --base-level 12 --max-level 16
+       mesh fit a points --threshold 1000
+
+   It should take well under a minute, since nothing is split or merged. On a copy of the new mesh,
+   the same points as `add X Y 1` lines took 12 s in `apply`, an `adapt` took 28 s more, and the export
+   was the same, byte for byte. A `fit` of just the first point took 36 s. README.md gives 55 s for one
+   box on such a mesh and 25 s for a million boxes on a small one, with no warning about both at once.
+
+   It took **427 s**, nearly all of it computing, on an idle machine. Fields that do call for splits
+   are slow too. With three other runs going, and `--base-level 4 --batch 10000`, a million random
+   points took 155 s at `--threshold 1`, and a diagonal of a million points at max level 20 took 77 s
+   at `--threshold 10`.
+
+2. **Rarely, a writer that's suspended by Ctrl-Z keeps out every reader.** On the demo, start
+   `mesh adapt wing --threshold 100`, send it SIGTSTP or SIGSTOP at random, and run `mesh export wing`.
+
+   The export should show the last commit: SPEC.md says that the mesh "can be exported at any time",
+   and README.md says that of all the commands that only read.
+
+   It usually does, but 9 of 6,825 stops kept a reader waiting. In one that was held for a minute,
+   `export`, `status`, `cell` and `check` all printed "waiting for the lock on …/mesh.pages: end the
+   run that has it", and finished only once the writer was resumed. To see it every time, hold a writer
+   at that moment, and export from another shell:
+
+       strace -e trace=flock -e inject=flock:delay_exit=30000000:when=2 mesh apply wing /dev/null
+
+### What else was tried
+- 7,500 power cuts, replayed from the built program's recorded writes and syncs, with unsynced sectors
+  and renames lost at random, and some earlier writers killed. Each left a whole commit that passed
+  `check` and could be written to, and no reported commit was lost. The disk was a model.
+- 4,500 runs of `init`, `apply`, `adapt`, `fit`, `export` and `check`, with an error or a kill at each
+  call on a file in turn. None damaged the mesh or wrongly succeeded, and each rerun gave the same mesh.
+- Input from a late FIFO, a non-blocking pipe, a reset socket, a terminal that hung up, and a folder.
+  Byte-order marks, UTF-16 and NULs. Output to a slow, non-blocking pipe.
+- README.md's recipes: 15 odd or missing grids, and 40 `flock` copies beside a busy writer.
+- Every square and hue of two SVG exports against the CSV, up to 1.5 million cells. There was nothing
+  here to draw them with.
+- Quantities of 40 to 50 bits at level 31, in meshes that grew to 700,000 cells and shrank again.
+
+### For the owner to decide
+These add to the list above.
+
+1. **README.md's backup command works only once.** Run `flock air cp -a air backup`, change the mesh,
+   and run it again. It succeeds, but the new copy is in backup/air. `backup` is still the old commit,
+   and passes `check`, so restoring it loses the newer work.
+2. **A mistyped `init` can fill the disk.** `--base-level 31 --max-level 31` is accepted, though it
+   could never finish, and wrote 540 MB in 10 s. After a kill, the empty `apply` that NOTES.md offers
+   for getting room back says that there's no mesh, and leaves the file.
+3. **A picture can show rounding as a hot spot.** After `init --base-level 2 --max-level 6 --total
+   16001`, the SVG has one cell in the deepest red and 15 in the palest yellow, for 1,001 against
+   1,000. It has no scale to say so.
+4. **A repeated `--if-commit` keeps only the last,** as `--within` does. At commit 1,
+   `apply --if-commit 9 --if-commit 1` goes ahead.
