@@ -1,10 +1,7 @@
 # Notes
 
 ## Open questions about the spec
-- With `adapt --within`, what should happen to a sharp cell inside whose ripple would reach a cell
-  outside? The ticket has it split, but that would break rule 1 or rule 13. So it's left whole and
-  sharp, and by rule 4 none of its ripple is made. Nothing that's printed tells of such cells, since
-  the four lines are to stay as they were. Should they be reported?
+None.
 
 ## Rules that must always hold
 1. Cells that touch never differ by more than one level, even after a kill in mid-ripple.
@@ -26,6 +23,8 @@
     rectangle, even if it's killed.
 14. A killed `adapt`, run again with the same options, ends with the same mesh. After a finished one,
     the same command changes nothing.
+15. With `adapt --within`, a sharp cell inside whose ripple would reach outside stays whole, none of
+    that ripple is made, and the four printed lines don't tell of it.
 
 ## Other rules that a user would notice
 - Cells that meet only at a corner touch.
