@@ -1272,3 +1272,20 @@ test "two adapts of different parts act as if one ran first" with scenarios {
     )
   })
 }
+
+const no_field = "the input has no box and no `end` line"
+
+test "a feeder that prints no field leaves the mesh as it was" with scenarios {
+  with_tool(() => {
+    _ = output("init n --base-level 1 --max-level 3 --total 400")
+    expect run_command("fit n --threshold 10", input: "") == refusal(no_field)
+    write_file("empty.field", "# box 0 0 1 1 5\n\n \t\r\n# end")
+    expect run_command("fit n empty.field --threshold 10 --if-commit 1") == refusal(no_field)
+    expect output("status n") == "width 8\nlevels 1 to 3\ncells 4\ntotal 400\ncommits 1\n"
+
+    expect output("fit n --threshold 10", input: "# a field of zeros, on purpose\nend\n")
+      == tally(0, 0, 0, commits: 1)
+    expect output("fit n --threshold 10", input: "box 7 7 1 1 0") == tally(0, 0, 0, commits: 0)
+    expect total_line("n") == "total 0"
+  })
+}
