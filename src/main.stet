@@ -285,6 +285,11 @@ fn fit_fully(folder: Path, input: Path?, options: Fit, sizes: Sizes) {
 
   claim mesh.open_to_write.calls.size <= 1
 
+  // Whatever the options, it commits only if it has accepted more than blank lines and comments.
+  claim before mesh.Mesh.commit(_, _) {
+    any changes.add_box_line(_, _, line) returned _ { not line.cut('#').0.trim().is_empty() }
+  }
+
   // Every step is decided by the threshold that was asked for, and no commit records a ripple.
   claim before mesh.Mesh.split(_, split) { split.reason.threshold == options.threshold }
   claim before mesh.Mesh.merge(_, merge) { merge.threshold == options.threshold }
