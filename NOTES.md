@@ -25,6 +25,7 @@ None.
     the same command changes nothing.
 15. With `adapt --within`, a sharp cell inside whose ripple would reach outside stays whole, none of
     that ripple is made, and the four printed lines don't tell of it.
+16. Input that has neither a box nor `end` never changes a mesh through `fit`.
 
 ## Other rules that a user would notice
 - Cells that meet only at a corner touch.
@@ -56,6 +57,8 @@ None.
 - `apply` and `fit` report the first bad line. With `--require-end`, if that's the last line and no
   `end` came before it, the message also says that there's no `end` line, since a cut may have spoiled
   it.
+- `fit`'s other refusals come before the one for input with no box and no `end`. So with
+  `--require-end`, such input is said just to have no `end` line.
 - `end` doesn't stop the reading. `apply` and `fit` commit nothing until their input closes.
 - `apply` and `fit` hold the writers' turn while they read their input, so whatever feeds them may
   read the same mesh, but mustn't write to it, or both wait for ever.

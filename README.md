@@ -62,6 +62,10 @@ mesh, with W and H at least 1 and D at least 0, and the field's total can't be o
 line refuses the whole field. The field replaces the old quantities, and isn't stored, so a later
 `adapt` still shares evenly.
 
+Input that has neither a box nor an `end` line is refused, and blank lines and comments count as
+neither. For a field of zeros, give a lone `end`, or a box whose D is 0. **Only `--require-end` catches
+a feeder that dies after its first box.** Without it, the boxes so far are taken for the whole field.
+
 To load a grid of whole numbers, with a row to a line and commas between them, make a box of each.
 This is for a grid of up to 1024 by 1024:
 
@@ -172,6 +176,8 @@ Proved about input and commits:
 - `apply` and `fit` commit only when they have read all of their input, and never after a refused
   line.
 - With `--require-end`, they commit only if the input had an `end` line.
+- `fit` commits only if it has accepted a line that's more than blank space and a comment. That it
+  accepts only a box or `end` there is only tested.
 - With `--if-commit N`, they commit only if the mesh was at commit N when they opened it to write.
 - The checks of a box, and of the field's total, refuse just what breaks the limits in "Fitting a
   field".

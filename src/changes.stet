@@ -30,15 +30,16 @@ pub fn apply_line(edit target: Mesh, line: [u8], edit has_ended: Bool) {
   }
 }
 
-// `width` is the mesh's.
-pub fn add_box_line(edit boxes: Boxes, width: Side, line: [u8], edit has_ended: Bool) {
-  text = content_of(line, edit has_ended) else return
+// Returns whether the line has a box. `width` is the mesh's.
+pub fn add_box_line(edit boxes: Boxes, width: Side, line: [u8], edit has_ended: Bool) -> Bool {
+  text = content_of(line, edit has_ended) else return false
   words = text.words().list()
   if words[0] != "box".bytes { fail Problem.not_a_box }
 
   numbers = words[1..].map(word => word.to_int() else fail Problem.not_a_box)
   [x, y, w, h, density] = numbers[..] else fail Problem.not_a_box
   if not boxes.add(box_of(x, y, w, h, density, width)) { fail Problem.too_much }
+  true
 }
 
 fn box_of(x: Int, y: Int, w: Int, h: Int, density: Int, width: Side) -> Box {

@@ -73,6 +73,7 @@ table Failure | exit_code: u8 {
 // `is_cut` means that the input stops at this line, without the `end` that it needs.
 data BadLine { number: Int, problem: changes.Problem, is_cut: Bool }
 data NoEnd {}
+data NoField {}
 data RectangleOutside {}
 data WrongCommit { found: CommitNumber, expected: CommitNumber }
 
@@ -142,6 +143,7 @@ fn run(sizes: Sizes) -> u8 {
         report(:refused, if line.is_cut { "{message}; {no_end}" } else { message })
       }
       NoEnd(_) => report(:refused, no_end)
+      NoField(_) => report(:refused, "the input has no box and no `end` line")
       RectangleOutside(_) => report(:refused, "some of the rectangle is outside the mesh")
       changes.Problem(problem) => report(:refused, problem.message)
       pager.Damaged(damage) => report(:damaged, "the mesh is damaged: {damage.what}")
@@ -211,7 +213,7 @@ fn apply(folder: Path, input: Path?, options: Apply, sizes: Sizes) {
   var lines = io.reader_or_stdin(input)
   var target = mesh.open_to_write(folder, sizes)
   check_commit(target, options.if_commit)
-  read_lines(edit lines, options.require_end, (line, edit has_ended) => {
+  _ = read_lines(edit lines, options.require_end, (line, edit has_ended) => {
     changes.apply_line(edit target, line, edit has_ended)
   })
 
@@ -224,12 +226,12 @@ fn check_commit(target: mesh.Mesh, if_commit: CommitNumber?) {
   }
 }
 
-// Passes each line to `handle`, which sets its Bool once it has seen `end`.
+// Passes each line to `handle`, which sets its Bool once it has seen `end`. Returns that Bool.
 fn read_lines<E>(
   edit lines: io.Reader,
   require_end: Bool,
   handle: fn([u8], edit Bool) fails changes.Problem | E,
-) {
+) -> Bool {
   var number = 0, has_ended = false
   while lines.read_line() is some(line) {
     number += 1
@@ -240,6 +242,7 @@ fn read_lines<E>(
   }
 
   if require_end and not has_ended { fail NoEnd {} }
+  has_ended
 }
 
 fn adapt_fully(folder: Path, options: Adapt, sizes: Sizes) {
@@ -286,9 +289,7 @@ fn fit_fully(folder: Path, input: Path?, options: Fit, sizes: Sizes) {
   claim mesh.open_to_write.calls.size <= 1
 
   // Whatever the options, it commits only if it has accepted more than blank lines and comments.
-  claim before mesh.Mesh.commit(_, _) {
-    any changes.add_box_line(_, _, line) returned _ { not line.cut('#').0.trim().is_empty() }
-  }
+  claim before mesh.Mesh.commit(_, _) { has_read_a_field() }
 
   // Every step is decided by the threshold that was asked for, and no commit records a ripple.
   claim before mesh.Mesh.split(_, split) { split.reason.threshold == options.threshold }
@@ -299,14 +300,20 @@ fn fit_fully(folder: Path, input: Path?, options: Fit, sizes: Sizes) {
   var target = mesh.open_to_write(folder, sizes)
   check_commit(target, options.if_commit)
 
-  var boxes = Boxes.new()
-  read_lines(edit lines, options.require_end, (line, edit has_ended) => {
-    changes.add_box_line(edit boxes, target.width(), line, edit has_ended)
+  var boxes = Boxes.new(), has_box = false
+  has_end = read_lines(edit lines, options.require_end, (line, edit has_ended) => {
+    if changes.add_box_line(edit boxes, target.width(), line, edit has_ended) { has_box = true }
   })
+
+  if not has_box and not has_end { fail NoField {} }
 
   var fitter = Fitter.start(edit target, Field.new(boxes), options.threshold)
   while fitter.commit_batch(edit target, options.batch) {}
   print_tally(fitter.tally)
+}
+
+spec fn has_read_a_field() -> Bool {
+  any changes.add_box_line(_, _, line) returned _ { not line.cut('#').0.trim().is_empty() }
 }
 
 fn print_tally(tally: Tally) {

@@ -899,7 +899,7 @@ test "fit sets each cell to the field's sum, and commits only if that changes on
     expect output("{load_only} field") == tally(0, 0, 0, commits: 0)
     expect output("status m").ends_with("total 164\ncommits 2\n")
 
-    expect output(load_only, input: "") == tally(0, 0, 0, commits: 1)
+    expect output(load_only, input: "end") == tally(0, 0, 0, commits: 1)
     expect total_line("m") == "total 0"
   })
 }
@@ -956,6 +956,8 @@ test "fit takes end, --require-end and --if-commit as apply does" with scenarios
       ("--require-end", "box 0 0 1", "line 1: expected `box X Y W H D`; {no_end}"),
       ("", "end\nbox 0 0 1 1 1", "line 2: {changes.Problem.after_end.message}"),
       ("--if-commit 2", "nonsense", "the mesh is at commit 1, not 2"),
+      ("--if-commit 2", "", "the mesh is at commit 1, not 2"),
+      ("", "# note\rend", "line 1: {changes.Problem.inner_cr.message}"),
     ] {
       expect run_command("{load_only} {options}", input: input) == refusal(message)
     }
@@ -1113,6 +1115,7 @@ test "fit's loading drops an unfinished ripple, even if that's all, and a refusa
     cut_ripple_short()
     unfinished = output("status m")
     expect run_command(load_only, input: "box 0 0 1 1 1\nnonsense").exit_code == 1
+    expect run_command(load_only, input: "") == refusal(no_field)
     expect output("status m") == unfinished and unfinished.contains("unfinished")
 
     // This field has each cell's quantity in its corner.

@@ -12,8 +12,9 @@ test "$code" = 1
 grep -q "there's no mesh" err
 
 # Output that can't be written is a file error, whichever command prints it.
+echo end > zeros
 for command in 'export m' 'status m' 'cell m 0 0' 'check m' 'adapt m --threshold 1' \
-  'fit m /dev/null --threshold 1'; do
+  'fit m zeros --threshold 1'; do
   code=0
   "$PROGRAM" $command > /dev/full 2> err || code=$?
   test "$code" = 4
