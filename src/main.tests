@@ -1292,3 +1292,30 @@ test "a feeder that prints no field leaves the mesh as it was" with scenarios {
     expect total_line("n") == "total 0"
   })
 }
+
+test "an option that's given twice is named, and changes nothing" with scenarios {
+  (command, option, input) = each(
+    ("apply m --if-commit 9 --if-commit 1", "--if-commit", "add 0 0 500\n"),
+    ("apply m --require-end --require-end", "--require-end", "add 0 0 500\nend"),
+    ("adapt m --within 0,0,4,4 --threshold 10 --within 0,0,4,4", "--within", ""),
+    ("adapt m --threshold 10 --within=0,0,4,4 --within 4,4,4,4", "--within", ""),
+    ("adapt --threshold=10 m --threshold=10", "--threshold", ""),
+    ("adapt m --threshold 10 --batch 64 --batch 64", "--batch", ""),
+    ("fit m --threshold 10 --threshold 20", "--threshold", "end"),
+    ("fit m --threshold 10 --batch 1 --batch 2", "--batch", "end"),
+    ("fit m --threshold 10 --if-commit 1 --if-commit 1", "--if-commit", "end"),
+    ("fit m --require-end --threshold 10 --require-end", "--require-end", "end"),
+    ("export m --format csv --format svg", "--format", ""),
+    ("init new --base-level 1 --max-level 3 --base-level 1", "--base-level", ""),
+    ("init new --base-level 1 --max-level 3 --max-level 4", "--max-level", ""),
+    ("init new --base-level 1 --max-level 3 --total 0 --total 0", "--total", ""),
+  )
+  with_tool(() => {
+    _ = output("init m --base-level 1 --max-level 3 --total 400")
+    before = (files_of("m"), files_of("new"))
+    result = run_command(command, input: input)
+    expect result.exit_code == 2 and result.stdout == ""
+    expect result.stderr.contains("{option} was given twice")
+    expect (files_of("m"), files_of("new")) == before
+  })
+}
