@@ -1319,3 +1319,38 @@ test "an option that's given twice is named, and changes nothing" with scenarios
     expect (files_of("m"), files_of("new")) == before
   })
 }
+
+// Each option that a command's help lists, with a value if it takes one.
+fn options_of(command: Str) -> List<Text> {
+  output("{command} --help").lines().filter(line => line.starts_with("  --")).map(line => {
+    match line.trim().cut_text("  ").0.cut(' ') {
+      (name, none) => "{name}"
+      ("--format", _) => "--format csv"
+      ("--within", _) => "--within 0,0,1,1"
+      (name, _) => "{name} 1"
+    }
+  })
+}
+
+test "each option in any command's help may be given once, and not twice" with scenarios {
+  with_tool(() => {
+    var tried = 0
+    for line in output("--help").lines() {
+      if not line.starts_with("  ") or not line.contains(" FOLDER") { continue }
+      command = line.trim().cut(' ').0
+      options = options_of(command)
+      for option in options {
+        once = "{command} m {options.join(" ")}"
+        expect run_command("{once} {option}") == CommandResult {
+          exit_code: 2,
+          stderr: "mesh: {option.cut(' ').0} was given twice (see --help)\n",
+        }
+
+        expect run_command(once).exit_code is 0 | 1
+        tried += 1
+      }
+    }
+
+    expect tried >= 13
+  })
+}
