@@ -40,6 +40,7 @@ None.
   more than the threshold, splitting the first can leave the second calm, and unsplit.
 - The numbers of `--within` are written as other options' are, so `+5` and `05` are 5. A rectangle
   whose numbers each fit in 64 bits is a right command line, even if X + W doesn't fit.
+- `--help` prints the help and succeeds, even if it's given twice.
 - The total may not go over 2^63 - 1, and no cell may go below 0, at any line of an `apply`.
 - `apply` never splits or merges, and a split doesn't remember where in a cell quantity was added.
   To follow a fine shape, use `fit`.

@@ -34,7 +34,8 @@ differ by more than one level. The mesh lives in a folder, and needn't fit in me
 Commands that write take turns. The others can run at any time, and see one whole commit.
 
 The exit code is 1 for a refusal, 2 for a wrong command line, 3 for a damaged mesh and 4 for a file
-that can't be read or written.
+that can't be read or written. An option that's given twice makes a wrong command line, even with the
+same value.
 
 ### Adapting one part
 

@@ -127,7 +127,7 @@ spec fn has_pages_to_itself() -> Bool {
 fn main() -> u8 { run(Sizes {}) }
 
 fn run(sizes: Sizes) -> u8 {
-  command = cli.read<Command>("mesh") catch e { return cli.report(e) }
+  command = read_command() catch e { return cli.report(e) }
   perform(command, sizes) catch e {
     return match e {
       pager.Refusal(:no_mesh) => report(:refused, "there's no mesh in that folder")
@@ -154,6 +154,21 @@ fn run(sizes: Sizes) -> u8 {
   }
 
   0
+}
+
+fn read_command() -> Command {
+  command = cli.read<Command>("mesh", reject_repeats: true)
+
+  // That lets a flag be repeated. Whatever follows `--` is an operand.
+  var flags = Set<Text>()
+  for word in Env.args() {
+    if word == "--" { break }
+    if word.starts_with("--") and not flags.add("{word}") {
+      fail cli.invalid("mesh", "{system.unquoted_line(word)} was given twice")
+    }
+  }
+
+  command
 }
 
 fn report(failure: Failure, message: Str) -> u8 {

@@ -1354,3 +1354,15 @@ test "each option in any command's help may be given once, and not twice" with s
     expect tried >= 13
   })
 }
+
+test "a value or an operand may be given twice, even one that's named like an option"
+    with scenarios {
+  with_tool(() => {
+    _ = output("init m --base-level 1 --max-level 1")
+    expect output("cell m 1 1") == csv(["1,1,1,1,0"])
+
+    write_file("--require-end", "add 0 0 5\nend")
+    _ = output("apply m --require-end -- --require-end")
+    expect total_line("m") == "total 5"
+  })
+}
