@@ -26,6 +26,8 @@ None.
 15. With `adapt --within`, a sharp cell inside whose ripple would reach outside stays whole, none of
     that ripple is made, and the four printed lines don't tell of it.
 16. Input that has neither a box nor `end` never changes a mesh through `fit`.
+17. If README.md's backup recipe succeeds, the backup holds the mesh's latest commit. If it fails or is
+    killed, the earlier backup isn't lost.
 
 ## Other rules that a user would notice
 - Cells that meet only at a corner touch.

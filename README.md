@@ -101,11 +101,22 @@ but blank space after it, even in a comment.
 ### Copying a mesh
 
 Copy the whole folder, byte for byte, while nothing is writing to it. `flock` makes sure of that, by
-taking a turn as a writer does:
+taking a turn as a writer does. This backs up `air`, and can be run again and again:
 
-    flock air cp -a air backup
+    flock air/ sh -ec '
+      rm -rf backup.new
+      cp -a air/. backup.new
+      ./mesh check backup.new
+      sync backup.new/mesh.* backup.new
+      if [ -e backup ]; then rm -rf backup.old; mv backup backup.old; fi
+      mv backup.new backup
+      sync .'
 
-Don't copy it with hard links, as `cp -al` does. While mesh.pages has another hard link, `init`,
+If it succeeds, `backup` holds the latest commit, and `backup.old` the backup before. If it fails or is
+killed, `backup` is still whole, and is the earlier backup or the new one. Only a stop between the two
+`mv`s leaves no `backup`, and the earlier one is then in `backup.old`. Running it again mends that.
+
+Don't copy a mesh with hard links, as `cp -al` does. While mesh.pages has another hard link, `init`,
 `apply`, `adapt` and `fit` refuse both folders, and the other commands still work. To part the two,
 copy one as above and then remove it.
 
@@ -220,6 +231,8 @@ Only tested:
   A command that fills the disk doesn't keep out a smaller one.
 - `--if-commit` accepts the number that `status` prints, and no writer gets in after that check.
 - A hard-linked mesh can be read, and can be written again once the other link is gone.
+- The backup recipe, as it's shown above, with each of its steps failing or killed. It isn't tested
+  with power cuts.
 - Readers and writers can run at once. They hold their locks to the end, and no page is reused while
   a reader may need it.
 
