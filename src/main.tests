@@ -1366,3 +1366,22 @@ test "a value or an operand may be given twice, even one that's named like an op
     expect total_line("m") == "total 5"
   })
 }
+
+test "status doesn't wait for an apply that's suspended" with scenarios {
+  operation = each(1..=60)
+  with_tool(() => {
+    _ = output("init m --base-level 1 --max-level 3")
+    before = output("status m")
+    (_, during) = sim.pause_at_file_operation(
+      operation,
+      1h,
+      () => output("apply m"),
+      _ => {
+        reading = start_command("status m")
+        expect reading.wait_for_exit(1m) == 0 and reading.stdout() == before
+      },
+    )
+
+    if operation == 60 { expect during is none }  // So no operation was left out.
+  })
+}
