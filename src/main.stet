@@ -88,7 +88,8 @@ claim never uses tree.Tree.replace except [
 ]
 
 // A folder's name may pass to another mesh while a command runs. So the only names that are looked
-// up are those of the folder, to open it, and of the input to apply or fit.
+// up are those of the folder, to open it, and of the input to apply or fit. And a command may be
+// suspended anywhere, so the only lock that's ever waited for is the folder's, the writers' turn.
 claim never uses files except [
   io.Folder.open_or_create,
   io.Folder.open_to_edit,
@@ -101,12 +102,10 @@ claim never uses files except [
   io.Folder.open_to_write,
   io.Folder.read,
   io.Folder.save,
-  io.File.lock,
   io.File.read_exact,
   io.File.resize,
   io.File.size,
   io.File.sync,
-  io.File.unlock,
   io.File.write_at,
   io.Reader.fill,
   io.Reader.read_line,
@@ -183,6 +182,16 @@ fn print(lines: [Text]) {
 fn perform(command: Command, sizes: Sizes) {
   // The folder is opened just once. `open_or_create` counts as an `open_to_edit`.
   claim io.Folder.open_to_edit.calls.size + io.Folder.open_to_read.calls.size <= 1
+
+  // A command that only reads never waits for a turn, and changes no file.
+  claim if command is :cell(_, _, _) | :export(_, _) | :status(_) | :check(_) {
+    io.Folder.lock never called
+      and io.Folder.open_to_edit never called
+      and io.Folder.open_to_write never called
+      and io.Folder.save never called
+      and io.File.write_at never called
+      and io.File.resize never called
+  }
 
   match command {
     :init(folder, options) => init(folder.path(), options, sizes)

@@ -1385,3 +1385,96 @@ test "status doesn't wait for an apply that's suspended" with scenarios {
     if operation == 60 { expect during is none }  // So no operation was left out.
   })
 }
+
+const reads: List<Text> = ["status m", "export m", "cell m 0 0", "check m"]
+
+fn answers_of_readers() -> List<CommandResult> { reads.map(command => run_command(command)) }
+
+// This has to end long before a suspended command is resumed.
+fn run_without_waiting(command: Str) -> CommandResult {
+  process = start_command(command)
+  exit_code = process.wait_for_exit(1m) else panic("`{command}` waited for a suspended command")
+  CommandResult { exit_code, stdout: process.stdout(), stderr: process.stderr() }
+}
+
+// Leaves free pages at the end of the file, which the next writer gives back.
+fn prepare_used_mesh() {
+  _ = output("init m --base-level 2 --max-level 3")
+  for _ in 0..2 {
+    _ = output("apply m", input: add_to_each_cell() + "add 0 0 99")
+  }
+}
+
+fn remove_mesh() {
+  main_host().run_function(() => io.remove_tree("m") catch _ { panic("the disk works") })
+}
+
+test "wherever a writer is suspended, each reader shows a whole commit and changes no file"
+    with scenarios {
+  set_time_limit(120s)
+  (writer, has_mesh) = each(
+    ("init m --base-level 2 --max-level 3 --total 99", false),
+    ("apply m changes", true),
+    ("adapt m --threshold 30", true),
+    ("{load_only} field", true),
+  )
+  with_tool(() => {
+    write_file("changes", add_to_each_cell())
+    write_file("field", "box 0 0 8 8 3")
+    var operation = 1
+    loop {
+      if has_mesh { prepare_used_mesh() }
+      before = answers_of_readers()
+      (_, during) = sim.pause_at_file_operation(
+        operation,
+        1h,
+        () => output(writer),
+        _ => {
+          files = files_of("m")
+          answers = reads.map(command => run_without_waiting(command))
+          expect files_of("m") == files
+          answers
+        },
+      )
+
+      answers = during else break
+      after = answers_of_readers()
+      expect after != before and (answers == before or answers == after)
+      remove_mesh()
+      operation += 1
+    }
+
+    expect operation > 10
+  })
+}
+
+test "wherever a reader is suspended, writers finish, and it then shows a whole commit"
+    with scenarios {
+  set_time_limit(120s)
+  reader = reads[each(0..reads.size)]
+  with_tool(() => {
+    write_file("changes", add_to_each_cell())
+    var operation = 1
+    loop {
+      prepare_used_mesh()
+      before = output(reader)
+      (shown, during) = sim.pause_at_file_operation(
+        operation,
+        1h,
+        () => output(reader),
+        _ => {
+          for writer in ["apply m changes", "adapt m --threshold 30 --batch 1", "apply m changes"] {
+            expect run_without_waiting(writer).exit_code == 0
+          }
+        },
+      )
+
+      if during is none { break }
+      expect shown == before or shown == output(reader)
+      remove_mesh()
+      operation += 1
+    }
+
+    expect operation > 5
+  })
+}
