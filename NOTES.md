@@ -11,7 +11,9 @@ None.
    applies to the field's sums over a cell's quarters, and each split is judged afresh.
 5. What a command has reported as done survives a kill or a power cut, and a commit is never half
    made.
-6. An export shows one whole commit, whatever is being written meanwhile.
+6. An export shows one whole commit, whatever is being written meanwhile. It never waits for a writer,
+   even a suspended one, and nor do `status`, `cell` and `check`. They change no file, and hold up no
+   writer.
 7. A damaged file is reported, and never read as if it were a mesh.
 8. Writing to one folder never damages a mesh in another that was hard-linked to it beforehand.
 9. With `--if-commit N`, the changes go into commit N's cells or nowhere, whatever else is running.
@@ -90,6 +92,9 @@ None.
   this protection when they're next written.
 - Old meshes stay readable, and old builds needn't read new ones. A build from before there were
   stamps says "the head is corrupt" of a mesh that this one has opened to write.
+- Readers are known by a byte-range lock on mesh.pages, and not by an `flock`. A build that uses
+  `flock` for that shouldn't run on a mesh at the same time as this one. Their writers still take
+  turns, but one's reader may lose its pages to the other's writer, and wrongly report damage.
 - Every command checks the head and the root page, and then only the pages that it needs. `check`
   and `export` read all that are in use. An older head whose pages are all intact is read as that
   older mesh.

@@ -31,7 +31,8 @@ differ by more than one level. The mesh lives in a folder, and needn't fit in me
 | `status` | Prints the levels, the number of cells, the total, and any ripple that's unfinished. |
 | `check` | Reads every cell, and checks the cover, the total and the size rule. |
 
-Commands that write take turns. The others can run at any time, and see one whole commit.
+Commands that write take turns. The others can run at any time, and see one whole commit. They
+never wait for a writer, even one that's suspended, and no writer waits for them.
 
 The exit code is 1 for a refusal, 2 for a wrong command line, 3 for a damaged mesh and 4 for a file
 that can't be read or written. An option that's given twice makes a wrong command line, even with the
@@ -201,6 +202,8 @@ Proved about input and commits:
 - No command opens a file to write, or saves the head, until it has its turn and has then seen that
   mesh.pages has no other hard link.
 - Opening a mesh takes a lock before it reads the head, and a writer's lock is exclusive.
+- The only lock that a command waits for is the writers' turn, and `cell`, `export`, `status` and
+  `check` never ask for it, or open a file to write. The readers' lock is only ever taken as shared.
 - A writer saves the head again when it opens a mesh, in case the last writer died while saving it.
   Until then, it cuts off no page that the head counts.
 
@@ -234,7 +237,8 @@ Only tested:
 - The backup recipe, as it's shown above, with each of its steps failing or killed. It isn't tested
   with power cuts.
 - Readers and writers can run at once. They hold their locks to the end, and no page is reused while
-  a reader may need it.
+  a reader may need it. With a writer suspended at any one of its file operations, every reader
+  finishes and shows a whole commit. With a reader suspended, writers finish.
 
 Checked at run time: each page's checksum as it's read, that the head matches the root page, that
 every stored cell is a square of the grid, that the cells which a step replaces are in the tree

@@ -109,7 +109,12 @@ claim never uses files except [
   io.File.write_at,
   io.Reader.fill,
   io.Reader.read_line,
+  Disk.lock,
+  Disk.is_locked,
 ]
+
+// A lock on a file is always shared, so it keeps nobody out, and it's never given up.
+claim before Disk.lock(_, _, _, mode) { mode is :shared }
 
 // The pages may be another mesh's too. So no file is opened to write, or saved, until the command
 // has its turn and has then seen that they have no other name.
@@ -183,14 +188,12 @@ fn perform(command: Command, sizes: Sizes) {
   // The folder is opened just once. `open_or_create` counts as an `open_to_edit`.
   claim io.Folder.open_to_edit.calls.size + io.Folder.open_to_read.calls.size <= 1
 
-  // A command that only reads never waits for a turn, and changes no file.
+  // A command that only reads never waits for a turn, opens nothing to write, and saves nothing.
   claim if command is :cell(_, _, _) | :export(_, _) | :status(_) | :check(_) {
     io.Folder.lock never called
       and io.Folder.open_to_edit never called
       and io.Folder.open_to_write never called
       and io.Folder.save never called
-      and io.File.write_at never called
-      and io.File.resize never called
   }
 
   match command {

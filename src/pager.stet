@@ -4,8 +4,9 @@
 // them, and then replaces mesh.head, which links to the root. So a crash needs no recovery, and a
 // reader keeps seeing the commit that it opened.
 //
-// Writers take turns by a lock on the folder. Readers hold a shared lock on mesh.pages, which a
-// writer never waits for: it only tries that lock, to learn whether old pages can be reused.
+// Writers take turns by a lock on the folder. Readers hold a shared lock on the first byte of
+// mesh.pages. A writer asks whether that's held, to learn whether old pages can be reused, but
+// never takes it, since it could be suspended before it let go.
 import bytes { Bytes }
 import crc
 import file_details
@@ -59,12 +60,11 @@ pub fn create(path: Path, cache_pages: Int) -> Pager {
 
 pub fn open_to_read(path: Path, cache_pages: Int) -> (Pager, Head) {
   // The lock comes first, or the head's pages could be reused before it's taken.
-  claim before read_head(_, _) { io.File.lock returned _ }
-  claim never uses io.File.unlock
+  claim before read_head(_, _) { Disk.lock returned :done }
 
   folder = open_folder(() => io.Folder.open_to_read(path))
   file = folder.open("mesh.pages")
-  file.lock(shared: true)
+  if Disk.lock(file.handle, 0, 1, :shared) is :failed(reason) { fail file.error(reason) }
   head = read_head(folder, file).head
   space = Space.new(0, Set())
   (Pager { folder, file, turn: none, cache_pages, last_commit: head.root.commit, space }, head)
@@ -210,9 +210,11 @@ fn Pager.write_out(edit self) {
 }
 
 fn has_no_readers(file: io.File) -> Bool {
-  file.lock(wait: 0s) catch io.Error { reason: :busy, .. } { return false }
-  file.unlock()
-  true
+  match Disk.is_locked(file.handle, 0, 1) {
+    :unlocked => true
+    :locked => false
+    :failed(reason) => fail file.error(reason)
+  }
 }
 
 // No list of free pages is saved, since the branches, which are few, name every page that's in use.

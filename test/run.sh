@@ -54,6 +54,15 @@ wake | cmp - kept
 test "$("$PROGRAM" check wing)" = ok
 "$PROGRAM" adapt wing --threshold 500 --within 0,0,576,1024 | grep -qx 'commits 0'
 
+# An export that's stalled in a pipe keeps its commit, however many follow, and holds up none of them.
+"$PROGRAM" export wing > before
+"$PROGRAM" export wing | {
+  read -r header
+  "$PROGRAM" adapt wing --threshold 1000000 --batch 100 | grep -q '^merges [1-9]'
+  echo "$header"
+  cat
+} | cmp - before
+
 # Runs the demo with the command $1 replaced by the shell line $2. It has to be refused.
 spoil_demo() {
   rm -r wing
