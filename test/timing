@@ -1,0 +1,32 @@
+# Helpers for the scripts that time fit.
+
+# Runs a command, and sets `spent` to the processor time that it took, in hundredths of a second.
+measure() {
+  spent=$( ("$@" > /dev/null && times) | awk -F '[ms]' 'NR == 2 { print int(6000 * $1 + 100 * $2) }')
+  test -n "$spent"
+}
+
+# Compares the two on the boxes in the file `points`. The options are init's.
+compare() {
+  rm -rf fitted applied
+  "$PROGRAM" init fitted "$@"
+  cp -a fitted applied
+  awk '{ print "add", $2, $3, $6 }' points > changes
+
+  measure "$PROGRAM" apply applied changes
+  both=$spent
+  measure "$PROGRAM" adapt applied --threshold 1000000000
+  both=$((both + spent))
+  measure "$PROGRAM" fit fitted points --threshold 1000000000
+
+  echo "fit took $spent, and apply and adapt $both"
+  test "$("$PROGRAM" export fitted | cksum)" = "$("$PROGRAM" export applied | cksum)"
+  test $spent -le $((2 * both))
+}
+
+# Prints $1 points, scattered over an area that's 65536 wide.
+particles() {
+  awk -v count=$1 'BEGIN { s = 1; for (i = 0; i < count; i++) {
+    s = s * 16807 % 2147483647; x = s % 65536
+    s = s * 16807 % 2147483647; print "box", x, s % 65536, 1, 1, 1 } }'
+}
