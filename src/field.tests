@@ -45,6 +45,27 @@ test "a picture's pixels come back, wherever it is" {
   expect_sum(field, pixels, 0, 0, 1 << 31)
 }
 
+test "points add up with each other and with larger boxes, in every square of every size" (
+  seed: u64,
+) {
+  var rng = random.new(seed)
+  offset = [0, 16, (1 << 31) - 16][rng.below(3)]
+  patches = List.filled_by(rng.below(400), i => {
+    patch = random_patch(edit rng, 16, Int.max_value() / 400)
+    (width, height) = if i % 20 == 19 { (patch.width, patch.height) } else { (1, 1) }
+    Patch { ..patch, x: offset + patch.x, y: offset + patch.y, width, height }
+  })
+
+  field = field_of(patches)
+  for side in [1, 2, 4, 8, 16] {
+    for x in offset..offset + 16 by side {
+      for y in offset..offset + 16 by side { expect_sum(field, patches, x, y, side) }
+    }
+  }
+
+  expect_sum(field, patches, 0, 0, 1 << 31)
+}
+
 test "the largest total fits in the farthest point, and nothing more does" {
   far = 1 << 31
   var boxes = Boxes.new()

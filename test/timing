@@ -6,12 +6,12 @@ measure() {
   test -n "$spent"
 }
 
-# Compares the two on the boxes in the file `points`. The options are init's.
+# Compares the two on the file `points`. The options are init's, and have to account for any larger box.
 compare() {
   rm -rf fitted applied
   "$PROGRAM" init fitted "$@"
   cp -a fitted applied
-  awk '{ print "add", $2, $3, $6 }' points > changes
+  awk '$4 == 1 { print "add", $2, $3, $6 }' points > changes
 
   measure "$PROGRAM" apply applied changes
   both=$spent
