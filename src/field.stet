@@ -1,12 +1,16 @@
-// A field that's a sum of boxes, and its sum over any square.
+// A field that's a sum of boxes, and its sum over any cell's square.
 //
-// A box is kept as its four corners. Each adds a density, which may be negative, to every point
-// that's past it in both x and y. So a large box costs no more than a small one, and boxes that
-// share a corner, as a picture's do, share its cost.
+// A box of 1 by 1 is kept as a point, and any other as its four corners. Each corner adds a
+// density, which may be negative, to every point that's past it in both x and y. So a large box
+// costs no more than a small one, and boxes that share a corner share its cost.
 //
-// The corners are summed up in advance on a grid of about √n by √n marks, where n is their number.
-// A sum then takes a look at that grid, and at the 4√n corners or fewer that lie just past a mark.
+// The corners are summed up in advance on a grid of up to about √n by √n marks, where n counts the
+// corners and the points. A sum then takes a look at that grid, and at the 4√n corners or fewer
+// that lie just past a mark. Points are far quicker, since none of them has to be looked at by
+// itself.
 import ./cell { Cell, Quantity, are_quarters, deepest_level, join }
+import ./curve { Position }
+import ./points { Points }
 
 // A line between two columns of points, or two rows.
 pub type Edge = Int where 0 <= it <= 1 << deepest_level
@@ -16,7 +20,11 @@ pub data Box { left: Edge, top: Edge, right: Edge, bottom: Edge, density: Quanti
   where left < right and top < bottom
 
 // The boxes that have been added so far.
-pub type Boxes { corners: Map<(u32, u32), Int> = Map(), pub readonly total: Quantity = 0 }
+pub type Boxes {
+  corners: Map<(u32, u32), Int> = Map(),
+  points: Map<Position, Quantity> = Map(),
+  pub readonly total: Quantity = 0,
+}
 
 pub fn Boxes.new() -> Boxes { Boxes {} }
 
@@ -31,8 +39,12 @@ pub fn Boxes.add(edit self, box: Box) -> Bool {
   if total > Int.max_value() { return false }
 
   @total = Int(total)
-  for corner in box.corners() {
-    @corners.get_or_insert((corner.x, corner.y), 0) += corner.density
+  if area == 1 {
+    @points.get_or_insert(curve.position(box.left, box.top), 0) += box.density
+  } else {
+    for corner in box.corners() {
+      @corners.get_or_insert((corner.x, corner.y), 0) += corner.density
+    }
   }
 
   true
@@ -89,9 +101,10 @@ data Mark { at: Edge, passed: Size }
 // The marks begin at 0, and no corner is past the last. For the y axis, x and y change places.
 type Axis { corners: List<Corner>, marks: List<Mark> }
 
-fn Axis.new(take corners: List<Corner>) -> Axis {
+// It has up to about `mark_count` marks.
+fn Axis.new(take corners: List<Corner>, mark_count: Int) -> Axis {
   corners.sort_by_int(corner => corner.x)
-  spacing = corners.size.isqrt() + 1
+  spacing = corners.size / mark_count + 1
 
   var places: List<Edge> = [0]
   for i in spacing..corners.size by spacing {
@@ -126,11 +139,19 @@ fn Axis.sum_past(self, mark: Mark, x: Edge, y: Edge, max_y: Edge) -> i128 {
 }
 
 // `grid[row][column]` has the corners that are at or before both of those marks.
-pub type Field { columns: Axis, rows: Axis, grid: List<List<Moments>> }
+pub type Field { columns: Axis, rows: Axis, grid: List<List<Moments>>, points: Points }
 
 pub fn Field.new(take boxes: Boxes) -> Field {
-  columns = Axis.new((take boxes.corners).map(((x, y), density) => Corner { x, y, density }))
-  rows = Axis.new(columns.corners.map(corner => Corner { ..corner, x: corner.y, y: corner.x }))
+  // The points count too, or a picture's few wider boxes would get too coarse a grid.
+  mark_count = (boxes.corners.size + boxes.points.size).isqrt() + 1
+
+  points = Points.new(take boxes.points)
+  columns =
+    Axis.new((take boxes.corners).map(((x, y), density) => Corner { x, y, density }), mark_count)
+  rows = Axis.new(
+    columns.corners.map(corner => Corner { ..corner, x: corner.y, y: corner.x }),
+    mark_count,
+  )
 
   // For each column's mark, this has the corners since the one before, in the rows so far.
   var strips = List.filled(columns.marks.size, Moments {})
@@ -148,10 +169,10 @@ pub fn Field.new(take boxes: Boxes) -> Field {
     passed = mark.passed
   }
 
-  Field { columns, rows, grid }
+  Field { columns, rows, grid, points }
 }
 
-// The field's sum over the points that are before both x and y.
+// What the corners add to the points that are before both x and y.
 fn Field.sum_before(self, x: Edge, y: Edge) -> Int {
   (column, row) = (@columns.mark_before(x), @rows.mark_before(y))
   (left, top) = (@columns.marks[column], @rows.marks[row])
@@ -166,6 +187,7 @@ pub fn Field.sum_over(self, square: Cell) -> Int {
   (right, bottom) = (square.x + square.side, square.y + square.side)
   (@sum_before(right, bottom) - @sum_before(right, square.y))
     - (@sum_before(square.x, bottom) - @sum_before(square.x, square.y))
+    + @points.sum_over(square)
 }
 
 // Splits a cell that holds the field's sum, and gives each quarter its own.
@@ -187,11 +209,12 @@ pub fn Field.quarters(self, whole: Cell) -> [Cell; 4] {
   parts[1].quantity = middle.1 - top.1
   parts[2].quantity = bottom.0 - middle.0
   parts[3].quantity = bottom.1 - middle.1
+  for edit part in parts { part.quantity += @points.sum_over(part) }
   if join(parts) != whole { panic("a cell holds the field's sum") }
   parts
 }
 
-// The sums over the points before y, in the left half of the square's columns and in the right.
+// What the corners add before y, in the left half of the square's columns and in the right.
 fn Field.halves_above(self, square: Cell, y: Edge) -> (Int, Int) {
   middle = @sum_before(square.x + square.side / 2, y)
   (middle - @sum_before(square.x, y), @sum_before(square.x + square.side, y) - middle)
