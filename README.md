@@ -85,9 +85,9 @@ in a grid, where boxes share their corners. Each of these fields has a million b
 | Field | Mesh | Time | Memory |
 |-|-|-|-|
 | Pixels of noise | Split down to every pixel, in 5,500 commits | 5 s, or 3 s with a larger `--batch` | 55 MB |
-| Scattered points | 17 million cells | 40 s, as for `apply` and then `adapt` | 55 MB |
-| Larger boxes, scattered | A million cells | 6 s | 400 MB |
-| Larger boxes, scattered | 17 million cells | 8 minutes | 400 MB |
+| Scattered points | 17 million cells | 30 to 35 s, as for `apply` and then `adapt` | 55 MB |
+| Larger boxes, scattered | A million cells | 4 to 6 s | 400 MB |
+| Larger boxes, scattered | 17 million cells | 2 to 8 minutes | 400 MB |
 
 **A field is still slow if it has very many scattered boxes that are larger than 1 by 1, and the mesh
 has millions of cells.** That goes for boxes of 3 by 3 as much as for huge ones, since the time for each
@@ -161,7 +161,7 @@ pages, syncs them, and then replaces a small head file, so a crash needs no reco
 page has a stamp that's part of the page's checksum, so a page from another history doesn't pass.
 
 A mesh of 17 million cells took 310 MB. On it, `init` took 4 s, `export` 1 s, `check` 11 s, an
-`adapt` of 190,000 splits 25 s, and a `fit` of one box 55 s, each in under 25 MB of memory.
+`adapt` of 190,000 splits 25 s, and a `fit` of one box 35 s, each in under 25 MB of memory.
 `adapt --within` still reads every cell, which took 5 s.
 
 ## What's proved, and what's tested

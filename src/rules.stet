@@ -142,12 +142,18 @@ pub fn Ripple.start(cell: Cell, around: [Cell], threshold: Threshold) -> Ripple?
 // threshold.
 pub fn Ripple.start_if_uneven(cell: Cell, field: Field, threshold: Threshold) -> Ripple? {
   require cell.side > 1
-  claim (result is not none) == differ_by_over(field.quarters(cell), threshold)
+  claim if field.quarters(cell) returns sums {
+    (result is not none) == differ_by_over(sums, threshold)
+  }
+
   claim if result is some(ripple) {
     ripple.waiting == [cell]
       and ripple.threshold == threshold
       and ripple.uneven_parts == field.quarters(cell)
   }
+
+  // No quarter holds more than the cell, or less than 0, so these sums needn't be worked out.
+  if cell.quantity <= threshold { return none }
 
   parts = field.quarters(cell)
   if not are_uneven(parts, threshold) { return none }

@@ -18,5 +18,6 @@ compare --base-level 10 --max-level 16
 reshaped '$2 = $2 * 32768 + NR % 32768; $3 = $3 * 32768 + NR % 9973' > points  # In the widest mesh.
 compare --base-level 10 --max-level 31
 
-{ echo 'box 0 0 65536 65536 1'; particles 200000; } > points  # On an even background.
-compare --base-level 10 --max-level 16 --total $((65536 * 65536))
+# On an even background, which puts every cell over the threshold, so that its quarters are summed.
+{ echo 'box 0 0 65536 65536 1000000'; particles 200000; } > points
+compare --base-level 10 --max-level 16 --total $((65536 * 65536 * 1000000))
