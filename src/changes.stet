@@ -32,6 +32,13 @@ pub fn apply_line(edit target: Mesh, line: [u8], edit has_ended: Bool) {
 
 // Returns whether the line has a box. `width` is the mesh's.
 pub fn add_box_line(edit boxes: Boxes, width: Side, line: [u8], edit has_ended: Bool) -> Bool {
+  // A blank line or a comment is neither a box nor the end.
+  spec content = line.cut('#').0.trim()
+  claim if succeeds and result { not content.is_empty() }
+  claim if succeeds and has_ended and not old has_ended {
+    content == "end".bytes and not content.is_empty()
+  }
+
   text = content_of(line, edit has_ended) else return false
   words = text.words().list()
   if words[0] != "box".bytes { fail Problem.not_a_box }
