@@ -28,6 +28,28 @@ fn refusal(message: Str) -> CommandResult {
 
 fn csv(rows: [Text]) -> Text { "x,y,side,level,quantity\n" + rows.join("\n") + "\n" }
 
+// The rows are parted by blank space.
+fn csv_of_words(rows: Str) -> Text { csv(rows.words().map(row => "{row}")) }
+
+// Together, these commands print all that there is to know of the mesh m.
+const whole_mesh: List<Text> = ["status m", "export m"]
+
+fn snapshot() -> List<Text> { whole_mesh.map(command => output(command)) }
+
+fn has_unfinished_ripple() -> Bool { output("status m").contains("unfinished") }
+
+fn squares_of(exported: Str) -> List<Square> {
+  exported.lines()[1..].map(row => {
+    numbers = row.split(',').map(word => word.to_int() else panic("it's a number"))
+    Square { x: numbers[0], y: numbers[1], side: numbers[2], quantity: numbers[4] }
+  })
+}
+
+// Does something to the machine's files that no command of the tool would.
+fn change_files(change: concurrent fn() fails io.Error) {
+  main_host().run_function(() => change() catch _ { panic("the disk works") })
+}
+
 test "init makes an even grid" with scenarios {
   scenarios.run(main, autostart: false, () => {
     expect output("init m --base-level 1 --max-level 3 --total 10") == ""
@@ -123,7 +145,7 @@ test "whatever fails, apply makes all of its changes or none" with scenarios {
   with_tool(() => {
     _ = output("init m --base-level 3 --max-level 4")
     _ = output("apply m", input: scattered)
-    check_all_or_nothing("apply m", input: scattered, reads: ["export m", "status m"])
+    check_all_or_nothing("apply m", input: scattered, reads: whole_mesh)
   })
 }
 
@@ -172,7 +194,7 @@ test "a command beside an apply acts as if it ran before or after it" with scena
     write_file("a", scattered)
     write_file("b", "set 0 0 1\nadd 15 15 1\n")
     _ = output("init m --base-level 3 --max-level 4")
-    check_concurrent(first, second, reads: ["export m", "status m"])
+    check_concurrent(first, second, reads: whole_mesh)
   })
 }
 
@@ -243,10 +265,10 @@ test "a mesh that has lost only a free page can still be changed" with scenarios
   })
 }
 
+const mesh_files: List<Text> = ["mesh.head", "mesh.pages"]
+
 fn copy_mesh(from: Str, to: Str) {
-  for name in ["mesh.head", "mesh.pages"] {
-    write_file("{to}/{name}", contents_of("{from}/{name}"))
-  }
+  for name in mesh_files { write_file("{to}/{name}", contents_of("{from}/{name}")) }
 }
 
 fn with_page(pages: [u8], at: Int, replacement: [u8]) -> List<u8> {
@@ -422,7 +444,7 @@ fn expect_recovery(fail_somehow: fn() -> CommandResult) {
 
     power_loss()
     expect output("export m") == output("export calm")
-    expect not output("status m").contains("unfinished")
+    expect not has_unfinished_ripple()
   })
 }
 
@@ -476,7 +498,7 @@ test "an apply that commits drops an unfinished ripple, and a refused one leaves
     }
 
     _ = output("apply m", input: each("", "add 0 0 1"))
-    expect unfinished.contains("unfinished") and not output("status m").contains("unfinished")
+    expect unfinished.contains("unfinished") and not has_unfinished_ripple()
   })
 }
 
@@ -525,9 +547,9 @@ test "an export beside an adapt of several commits shows just one of them" with 
 }
 
 fn point_link_at(folder: Path) {
-  main_host().run_function(() => {
-    io.remove("current") catch _ { panic("the disk works") }
-    file_details.make_symlink(folder, "current") catch _ { panic("the disk works") }
+  change_files(() => {
+    io.remove("current")
+    file_details.make_symlink(folder, "current")
   })
 }
 
@@ -558,13 +580,11 @@ test "running and waiting writers keep to their mesh when its link is pointed el
 }
 
 // With both of a mesh's files, this is `cp -al`.
-fn hard_link(from: Str, to: Str, names: [Text] = ["mesh.head", "mesh.pages"]) {
-  main_host().run_function(() => {
-    io.make_folders("./{to}") catch _ { panic("the disk works") }
+fn hard_link(from: Str, to: Str, names: [Text] = mesh_files) {
+  change_files(() => {
+    io.make_folders("./{to}")
     for name in names {
-      file_details.make_hard_link("./{from}/{name}", "./{to}/{name}") catch _ {
-        panic("the disk works")
-      }
+      file_details.make_hard_link("./{from}/{name}", "./{to}/{name}")
     }
   })
 }
@@ -597,7 +617,7 @@ fn run_write(write: Write, folder: Str) -> CommandResult {
 }
 
 fn files_of(folder: Str) -> List<List<u8>?> {
-  ["mesh.head", "mesh.pages"].map(name => read_file_bytes("{folder}/{name}"))
+  mesh_files.map(name => read_file_bytes("{folder}/{name}"))
 }
 
 test "no writer changes a file while the pages have another link, and all work once it's gone" (
@@ -611,7 +631,7 @@ test "no writer changes a file while the pages have another link, and all work o
       for earlier in history { _ = run_write(earlier, folder) }
     }
 
-    hard_link("a", "b", if is_head_linked { ["mesh.head", "mesh.pages"] } else { ["mesh.pages"] })
+    hard_link("a", "b", if is_head_linked { mesh_files } else { ["mesh.pages"] })
     before = (files_of("a"), files_of("b"))
     for folder in ["a", "b"] {
       has_mesh = folder == "a" or is_head_linked
@@ -625,7 +645,7 @@ test "no writer changes a file while the pages have another link, and all work o
       expect output(command.replace("DIR", "a")) == output(command.replace("DIR", "calm"))
     }
 
-    main_host().run_function(() => io.remove_tree("b") catch _ { panic("the disk works") })
+    remove_mesh("b")
     expect run_write(write, "a") == run_write(write, "calm")
     expect output("export a") == output("export calm")
   })
@@ -647,11 +667,7 @@ test "a writer sees a hard link that was made while it waited for its turn" with
 
 // Sets each cell of m to the quantity that it has now.
 fn lines_from_export() -> Text {
-  output("export m")
-    .lines()[1..]
-    .map(row => row.split(',').list())
-    .map(fields => "set {fields[0]} {fields[1]} {fields[4]}\n")
-    .join("")
+  squares_of(output("export m")).map(it => "set {it.x} {it.y} {it.quantity}\n").join("")
 }
 
 test "changes that were made for an older commit are refused" with scenarios {
@@ -675,17 +691,19 @@ test "apply goes ahead just if it names the commit that status prints" (
     _ = run_write(:init, "m")
     for write in history { _ = run_write(write, "m") }
     input = if is_empty { "" } else { "add 0 0 1" }
-    before = (output("status m"), output("export m"))
-    commits = before.0.lines()[4].trim_prefix("commits ").to_int() else panic("it's a number")
+    before = snapshot()
+    exported = output("export m")
+    commits =
+      output("status m").lines()[4].trim_prefix("commits ").to_int() else panic("it's a number")
 
     for other in [0, commits - 1, commits + 1, Int.max_value()] {
       expect run_command("apply m --if-commit {other}", input: input)
         == refusal("the mesh is at commit {commits}, not {other}")
-      expect (output("status m"), output("export m")) == before
+      expect snapshot() == before
     }
 
     _ = output("apply m --if-commit {commits}", input: input)
-    expect (output("export m") == before.1) == is_empty
+    expect (output("export m") == exported) == is_empty
   })
 }
 
@@ -705,7 +723,7 @@ test "no other writer comes between --if-commit's check and its commit" with sce
     write_file("b", "add 0 0 1")
     _ = output("init m --base-level 2 --max-level 3")
     _ = output("apply m", input: "set 0 0 40")
-    check_concurrent("apply m a --if-commit 2", other, reads: ["export m", "status m"])
+    check_concurrent("apply m a --if-commit 2", other, reads: whole_mesh)
   })
 }
 
@@ -755,13 +773,13 @@ test "with --require-end, input that's cut anywhere before its end changes nothi
       _ = output("init {folder} --base-level 1 --max-level 3 --total 400")
     }
 
-    before = (output("status m"), output("export m"))
+    before = snapshot()
     for size in 0..body.size + "end".size {
       result = run_command("apply m --require-end", input: input[..size])
       expect result.exit_code == 1 and result.stderr.ends_with("{no_end}\n")
     }
 
-    expect (output("status m"), output("export m")) == before
+    expect snapshot() == before
     _ = output("apply calm", input: body)
     for size in body.size + "end".size..=input.size {
       copy_mesh("m", "whole")
@@ -940,10 +958,10 @@ test "one bad line refuses the whole field" with scenarios {
   )
   with_tool(() => {
     _ = output("init m --base-level 1 --max-level 2 --total 40")
-    before = (output("status m"), output("export m"))
+    before = snapshot()
     expect run_command("fit m --threshold 1", input: "box 3 3 1 1 1\n{line}\nnonsense\n")
       == refusal("line 2: {problem.message}")
-    expect (output("status m"), output("export m")) == before
+    expect snapshot() == before
   })
 }
 
@@ -992,7 +1010,7 @@ test "fit follows two boxes that overlap, and then merges for an even field" wit
       == tally(15, 3, 4, commits: 6)
     expect run_command("fit f --threshold 20", input: "box 0 0 1 1 9\nbox 11 0 6 1 0\n")
       == refusal("line 2: some of the box is outside the mesh")
-    expect output("export f") == csv(fitted_rows.words().map(row => "{row}"))
+    expect output("export f") == csv_of_words(fitted_rows)
     expect output("fit f --threshold 20", input: "box 0 0 16 16 3") == tally(0, 0, 14, commits: 2)
   })
 }
@@ -1044,11 +1062,7 @@ fn lines_of_patches() -> Text {
 }
 
 fn holds_patches(exported: Str) -> Bool {
-  exported.lines()[1..].all(row => {
-    numbers = row.split(',').map(word => word.to_int() else panic("it's a number"))
-    square = Square { x: numbers[0], y: numbers[1], side: numbers[2], quantity: numbers[4] }
-    square.quantity == field_sum(patches, square)
-  })
+  squares_of(exported).all(square => square.quantity == field_sum(patches, square))
 }
 
 const fit_in_small_commits = "fit m field --threshold 150 --batch 8"
@@ -1068,7 +1082,7 @@ test "whatever fails, fit leaves the old mesh or the field's sums, and can finis
 
     power_loss()
     result = simulate(except: [left_out], () => run_command(fit_in_small_commits))
-    expect output("check m") == "ok\n" and not output("status m").contains("unfinished")
+    expect output("check m") == "ok\n" and not has_unfinished_ripple()
 
     // This is read once, since a later power cut may still undo the commit of a killed run.
     exported = output("export m")
@@ -1087,9 +1101,7 @@ test "no writer comes between fit's commits, or between its check and its loadin
     write_file("a", "add 0 0 7")
     write_file("b", "box 7 7 1 1 50")
     _ = output("init m --base-level 1 --max-level 3 --total 400")
-    check_concurrent("fit m field --threshold 30 --batch 2 --if-commit 1", other, reads: [
-      "export m", "status m",
-    ])
+    check_concurrent("fit m field --threshold 30 --batch 2 --if-commit 1", other, reads: whole_mesh)
   })
 }
 
@@ -1119,12 +1131,9 @@ test "fit's loading drops an unfinished ripple, even if that's all, and a refusa
     expect output("status m") == unfinished and unfinished.contains("unfinished")
 
     // This field has each cell's quantity in its corner.
-    boxes = output("export m")
-      .lines()[1..]
-      .map(row => row.split(',').list())
-      .map(fields => "box {fields[0]} {fields[1]} 1 1 {fields[4]}\n")
+    boxes = squares_of(output("export m")).map(it => "box {it.x} {it.y} 1 1 {it.quantity}\n")
     expect output("{load_only} --batch 999", input: boxes.join("")).ends_with("commits 2\n")
-    expect not output("status m").contains("unfinished")
+    expect not has_unfinished_ripple()
   })
 }
 
@@ -1159,7 +1168,7 @@ test "adapt splits one part, merges another, and then takes the whole mesh" with
       == refusal("some of the rectangle is outside the mesh")
     expect run_command("adapt w --threshold 50 --within 8,8,0,8").exit_code == 2
     expect output("adapt w --threshold 1000 --within 1,0,5,6") == tally(0, 0, 4, commits: 1)
-    expect output("export w") == csv(rows_after_parts.words().map(row => "{row}"))
+    expect output("export w") == csv_of_words(rows_after_parts)
     expect output("adapt w --threshold 50 --within 0,0,16,16") == tally(15, 2, 0, commits: 1)
   })
 }
@@ -1195,11 +1204,11 @@ test "a rectangle that leaves the mesh is refused, and an unfinished ripple stay
   largest = Int.max_value()
   with_tool(() => {
     cut_ripple_short()
-    before = (output("status m"), output("export m"))
+    before = snapshot()
     for value in ["0,0,65,64", "0,1,64,64", "64,0,1,1", "{largest},{largest},{largest},{largest}"] {
       expect run_command("adapt m --threshold 999 --within {value}")
         == refusal("some of the rectangle is outside the mesh")
-      expect (output("status m"), output("export m")) == before
+      expect snapshot() == before
     }
   })
 }
@@ -1228,7 +1237,7 @@ test "an unfinished ripple is taken up only if it began inside, and the rest of 
   with_tool(() => {
     cut_ripple_short()
     expect output("adapt m --threshold 999 --within {value}") == printed
-    expect not output("status m").contains("unfinished")
+    expect not has_unfinished_ripple()
     expect output("cell m 2 2").contains("2,2,2,") == (value != "0,0,17,17")
     expect output("adapt m --threshold 999 --within {value}") == tally(0, 0, 0, commits: 0)
   })
@@ -1271,7 +1280,7 @@ test "two adapts of different parts act as if one ran first" with scenarios {
     check_concurrent(
       "adapt m --threshold 30 --batch 2 --within 0,0,4,4",
       "adapt m --threshold 30 --batch 2 --within 3,3,5,5",
-      reads: ["export m", "status m"],
+      reads: whole_mesh,
     )
   })
 }
@@ -1405,9 +1414,7 @@ fn prepare_used_mesh() {
   }
 }
 
-fn remove_mesh() {
-  main_host().run_function(() => io.remove_tree("m") catch _ { panic("the disk works") })
-}
+fn remove_mesh(folder: Path) { change_files(() => io.remove_tree(folder)) }
 
 test "wherever a writer is suspended, each reader shows a whole commit and changes no file"
     with scenarios {
@@ -1440,7 +1447,7 @@ test "wherever a writer is suspended, each reader shows a whole commit and chang
       answers = during else break
       after = answers_of_readers()
       expect after != before and (answers == before or answers == after)
-      remove_mesh()
+      remove_mesh("m")
       operation += 1
     }
 
@@ -1471,7 +1478,7 @@ test "wherever a reader is suspended, writers finish, and it then shows a whole 
 
       if during is none { break }
       expect shown == before or shown == output(reader)
-      remove_mesh()
+      remove_mesh("m")
       operation += 1
     }
 
