@@ -416,59 +416,80 @@ test "a calm mesh merges back to its base level, and no further" with scenarios 
 
 // Makes a staircase down to the first corner, with a sharp cell at its foot whose split has to
 // ripple up the steps. The opposite corner is refined and then calmed, so that it can merge.
-fn prepare_ripple(folder: Str) {
-  _ = output("init {folder} --base-level 1 --max-level 6")
+fn prepare_ripple() {
+  _ = output("init m --base-level 1 --max-level 6")
   for (side, far_quantity) in [(32, 0), (16, 0), (8, 1010), (4, 1300)] {
     steps = "set 0 0 1000\nset 0 {side} 0\nset {side} 0 0\nset {side} {side} 0"
-    _ = output("apply {folder}", input: "{steps}\nset 63 63 {far_quantity}")
-    _ = output("adapt {folder} --threshold 999")
+    _ = output("apply m", input: "{steps}\nset 63 63 {far_quantity}")
+    _ = output("adapt m --threshold 999")
   }
 
-  _ = output("apply {folder}", input: "set 2 2 1000\nset 63 63 0")
+  _ = output("apply m", input: "set 2 2 1000\nset 63 63 0")
 }
 
 fn total_line(folder: Str) -> Text { output("status {folder}").lines()[3] }
 
-const small_commits = "adapt m --threshold 999 --batch 2"
+// Disk errors and power cuts are simulated apart. Together, the simulation demands that every byte
+// of a failed sync is written again, even in a free page that's never read. The test that fails
+// each sync in turn has both.
+fn run_with_faults(command: Str) -> CommandResult {
+  left_out = each(sim.FaultKind.error, :power_loss)
+  simulate(except: [left_out], () => run_command(command))
+}
 
-// `fail_somehow` runs `small_commits` under faults.
-fn expect_recovery(fail_somehow: fn() -> CommandResult) {
+// Runs a command on m by `run_badly`, and then again if it failed. That has to end as an
+// undisturbed run does on a copy named calm. `check_between` looks at what the bad run left.
+// Returns what the undisturbed run printed.
+fn expect_recovery(command: Str, run_badly: fn(Str) -> CommandResult, check_between: fn()) -> Text {
+  copy_mesh("m", "calm")
+  printed = output(command.replace(" m ", " calm "))
+
+  result = run_badly(command)
+  expect output("check m") == "ok\n"
+  check_between()
+  if result.exit_code != 0 { _ = output(command) }
+
+  power_loss()
+  expect output("export m") == output("export calm") and not has_unfinished_ripple()
+  printed
+}
+
+fn expect_same_total() { expect total_line("m") == total_line("calm") }
+
+const adapt_in_small_commits = "adapt m --threshold 999 --batch 2"
+
+test "whatever fails in a ripple, the mesh is valid, and adapt can finish it" with scenarios {
+  set_time_limit(120s)
   with_tool(() => {
-    prepare_ripple("calm")
-    expect output("adapt calm --threshold 999 --batch 2") == tally(1, 9, 4, commits: 7)
-    prepare_ripple("m")
-
-    result = fail_somehow()
-    expect output("check m") == "ok\n" and total_line("m") == total_line("calm")
-    if result.exit_code != 0 { _ = output(small_commits) }
-
-    power_loss()
-    expect output("export m") == output("export calm")
-    expect not has_unfinished_ripple()
+    prepare_ripple()
+    printed = expect_recovery(adapt_in_small_commits, run_with_faults, expect_same_total)
+    expect printed == tally(1, 9, 4, commits: 7)
   })
 }
 
-// Disk errors and power cuts are simulated apart. Together, the simulation demands that every byte
-// of a failed sync is written again, even in a free page that's never read. The next test has both.
-test "whatever fails in a ripple, the mesh is valid, and adapt can finish it" with scenarios {
-  set_time_limit(120s)
-  left_out = each(sim.FaultKind.error, :power_loss)
-  expect_recovery(() => simulate(except: [left_out], () => run_command(small_commits)))
+fn run_until_sync_fails(command: Str, good_syncs: Int) -> CommandResult {
+  set_disk_fault(:error_after(good_syncs), checks_next_run: false)
+  result = run_command(command)
+  expect result.exit_code == 4
+  set_disk_fault(:ok)
+  result
 }
 
 test "whichever sync fails, what the next adapt commits survives a power cut" with scenarios {
   good_syncs = each(0..25)  // Opening takes four, as it gives pages back, and each commit three.
-  expect_recovery(() => {
-    set_disk_fault(:error_after(good_syncs), checks_next_run: false)
-    result = run_command(small_commits)
-    expect result.exit_code == 4
-    set_disk_fault(:ok)
-    result
+  with_tool(() => {
+    prepare_ripple()
+    printed = expect_recovery(
+      adapt_in_small_commits,
+      command => run_until_sync_fails(command, good_syncs),
+      expect_same_total,
+    )
+    expect printed == tally(1, 9, 4, commits: 7)
   })
 }
 
 fn cut_ripple_short() {
-  prepare_ripple("m")
+  prepare_ripple()
   set_disk_fault(:error_after(6))
   expect run_command("adapt m --threshold 999 --batch 1").exit_code == 4
   set_disk_fault(:ok)
@@ -504,7 +525,7 @@ test "an apply that commits drops an unfinished ripple, and a refused one leaves
 
 test "two adapts, an apply and a check all run at once" with scenarios {
   with_tool(() => {
-    prepare_ripple("m")
+    prepare_ripple()
     total = total_line("m")
     write_file("move", "move 2 2 31 31 100")
     commands: List<Text> = [
@@ -1069,28 +1090,20 @@ const fit_in_small_commits = "fit m field --threshold 150 --batch 8"
 
 test "whatever fails, fit leaves the old mesh or the field's sums, and can finish" with scenarios {
   set_time_limit(120s)
-
-  // These are apart for the same reason as above.
-  left_out = each(sim.FaultKind.error, :power_loss)
   with_tool(() => {
     write_file("field", lines_of_patches())
-    prepare_ripple("m")
-    copy_mesh("m", "calm")
+    prepare_ripple()
     before = output("export m")
-    printed = output(fit_in_small_commits.replace(" m ", " calm "))
+    printed = expect_recovery(fit_in_small_commits, run_with_faults, () => {
+      expect not has_unfinished_ripple()
+
+      // This is read once, since a later power cut may still undo the commit of a killed run.
+      exported = output("export m")
+      expect exported == before or holds_patches(exported)
+    })
+
     expect printed.lines().all(line => not line.ends_with(" 0"))
-
-    power_loss()
-    result = simulate(except: [left_out], () => run_command(fit_in_small_commits))
-    expect output("check m") == "ok\n" and not has_unfinished_ripple()
-
-    // This is read once, since a later power cut may still undo the commit of a killed run.
-    exported = output("export m")
-    expect exported == before or holds_patches(exported)
-    if result.exit_code != 0 { _ = output(fit_in_small_commits) }
-
-    power_loss()
-    expect output("export m") == output("export calm") and holds_patches(output("export m"))
+    expect holds_patches(output("export m"))
   })
 }
 
@@ -1216,7 +1229,7 @@ test "a rectangle that leaves the mesh is refused, and an unfinished ripple stay
 test "a sharp cell stays whole, with all of its ripple, if that would reach outside"
     with scenarios {
   with_tool(() => {
-    prepare_ripple("m")
+    prepare_ripple()
     before = output("export m")
 
     // Only the ripple's three largest cells are outside this.
@@ -1243,33 +1256,23 @@ test "an unfinished ripple is taken up only if it began inside, and the rest of 
   })
 }
 
-// In the mesh of `prepare_ripple`, this leaves out the first four cells and the sharp one at (0,
-// 4).
-const part_in_small_commits = "adapt m --threshold 999 --batch 3 --within 4,0,60,64"
-
 test "whatever fails, adapt keeps the cells outside, and can finish its part" with scenarios {
   set_time_limit(120s)
 
-  // These are apart for the same reason as above.
-  left_out = each(sim.FaultKind.error, :power_loss)
+  // The rectangle leaves out the first four cells, and the sharp one at (0, 4).
+  command = "adapt m --threshold 999 --batch 3 --within 4,0,60,64"
   with_tool(() => {
-    prepare_ripple("m")
-    copy_mesh("m", "calm")
-    expect output(part_in_small_commits.replace(" m ", " calm ")) == tally(3, 6, 4, commits: 5)
+    prepare_ripple()
+    printed = expect_recovery(command, run_with_faults, () => {
+      expect_same_total()
+      exported = output("export m")
+      for row in ["0,0,2,5,250", "2,0,2,5,250", "0,2,2,5,250", "2,2,2,5,1000", "0,4,4,4,0"] {
+        expect exported.contains("\n{row}\n")
+      }
+    })
 
-    power_loss()
-    result = simulate(except: [left_out], () => run_command(part_in_small_commits))
-    expect output("check m") == "ok\n" and total_line("m") == total_line("calm")
-    exported = output("export m")
-    for row in ["0,0,2,5,250", "2,0,2,5,250", "0,2,2,5,250", "2,2,2,5,1000", "0,4,4,4,0"] {
-      expect exported.contains("\n{row}\n")
-    }
-
-    if result.exit_code != 0 { _ = output(part_in_small_commits) }
-
-    power_loss()
-    expect output("export m") == output("export calm")
-    expect output(part_in_small_commits) == tally(0, 0, 0, commits: 0)
+    expect printed == tally(3, 6, 4, commits: 5)
+    expect output(command) == tally(0, 0, 0, commits: 0)
   })
 }
 
