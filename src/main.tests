@@ -1379,25 +1379,6 @@ test "a value or an operand may be given twice, even one that's named like an op
   })
 }
 
-test "status doesn't wait for an apply that's suspended" with scenarios {
-  operation = each(1..=60)
-  with_tool(() => {
-    _ = output("init m --base-level 1 --max-level 3")
-    before = output("status m")
-    (_, during) = sim.pause_at_file_operation(
-      operation,
-      1h,
-      () => output("apply m"),
-      _ => {
-        reading = start_command("status m")
-        expect reading.wait_for_exit(1m) == 0 and reading.stdout() == before
-      },
-    )
-
-    if operation == 60 { expect during is none }  // So no operation was left out.
-  })
-}
-
 const reads: List<Text> = ["status m", "export m", "cell m 0 0", "check m"]
 
 fn answers_of_readers() -> List<CommandResult> { reads.map(command => run_command(command)) }
@@ -1409,11 +1390,16 @@ fn run_without_waiting(command: Str) -> CommandResult {
   CommandResult { exit_code, stdout: process.stdout(), stderr: process.stderr() }
 }
 
-// Leaves free pages at the end of the file, which the next writer gives back.
-fn prepare_used_mesh() {
+// A used mesh has free pages at the end of its file, which the next writer gives back.
+type Start = no_mesh | new_mesh | used_mesh
+
+fn prepare(start: Start) {
+  if start is :no_mesh { return }
   _ = output("init m --base-level 2 --max-level 3")
-  for _ in 0..2 {
-    _ = output("apply m", input: add_to_each_cell() + "add 0 0 99")
+  if start is :used_mesh {
+    for _ in 0..2 {
+      _ = output("apply m", input: add_to_each_cell() + "add 0 0 99")
+    }
   }
 }
 
@@ -1422,18 +1408,19 @@ fn remove_mesh(folder: Path) { change_files(() => io.remove_tree(folder)) }
 test "wherever a writer is suspended, each reader shows a whole commit and changes no file"
     with scenarios {
   set_time_limit(120s)
-  (writer, has_mesh) = each(
-    ("init m --base-level 2 --max-level 3 --total 99", false),
-    ("apply m changes", true),
-    ("adapt m --threshold 30", true),
-    ("{load_only} field", true),
+  (writer, start, commits) = each(
+    ("init m --base-level 2 --max-level 3 --total 99", Start.no_mesh, true),
+    ("apply m", Start.new_mesh, false),
+    ("apply m changes", Start.used_mesh, true),
+    ("adapt m --threshold 30", Start.used_mesh, true),
+    ("{load_only} field", Start.used_mesh, true),
   )
   with_tool(() => {
     write_file("changes", add_to_each_cell())
     write_file("field", "box 0 0 8 8 3")
     var operation = 1
     loop {
-      if has_mesh { prepare_used_mesh() }
+      prepare(start)
       before = answers_of_readers()
       (_, during) = sim.pause_at_file_operation(
         operation,
@@ -1449,7 +1436,7 @@ test "wherever a writer is suspended, each reader shows a whole commit and chang
 
       answers = during else break
       after = answers_of_readers()
-      expect after != before and (answers == before or answers == after)
+      expect (after != before) == commits and (answers == before or answers == after)
       remove_mesh("m")
       operation += 1
     }
@@ -1466,7 +1453,7 @@ test "wherever a reader is suspended, writers finish, and it then shows a whole 
     write_file("changes", add_to_each_cell())
     var operation = 1
     loop {
-      prepare_used_mesh()
+      prepare(:used_mesh)
       before = output(reader)
       (shown, during) = sim.pause_at_file_operation(
         operation,
