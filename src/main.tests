@@ -2,53 +2,22 @@
 import file_details
 import sim
 import server/scenarios {
-  CommandResult, check_all_or_nothing, check_concurrent, read_file_bytes, run_command, power_loss,
-  set_disk_fault, start_command, write_file, main_host, wait,
+  CommandResult, check_all_or_nothing, check_concurrent, main_host, power_loss, run_command,
+  set_disk_fault, start_command, wait, write_file,
 }
-import ./model { Patch, Square, field_sum }
 import ./page
+import ./scenes/samples {
+  Write, add_to_each_cell, cut_ripple_short, fit_in_small_commits, holds_patches, lines_of_patches,
+  load_only, prepare_ripple, run_write, scattered,
+}
+import ./scenes/tool {
+  change_files, contents_of, copy_mesh, csv, csv_of_words, files_of, has_unfinished_ripple,
+  mesh_files, no_field, output, refusal, remove_mesh, snapshot, squares_of, tally, total_line,
+  whole_mesh, with_tool,
+}
 
 // With these sizes, a few dozen cells make a tree of several levels, and overflow the cache.
-fn main_with_small_pages() -> u8 { run(Sizes { leaf: 8, branch: 8, cache_pages: 6 }) }
-
-fn with_tool(scene: fn()) {
-  scenarios.run(main_with_small_pages, autostart: false, scene)
-}
-
-// Runs a command that has to succeed, and returns what it printed.
-fn output(arguments: Str, input: Str = "") -> Text {
-  result = run_command(arguments, input: input)
-  expect result.exit_code == 0 and result.stderr == ""
-  result.stdout
-}
-
-fn refusal(message: Str) -> CommandResult {
-  CommandResult { exit_code: 1, stderr: "mesh: {message}\n" }
-}
-
-fn csv(rows: [Text]) -> Text { "x,y,side,level,quantity\n" + rows.join("\n") + "\n" }
-
-// The rows are parted by blank space.
-fn csv_of_words(rows: Str) -> Text { csv(rows.words().map(row => "{row}")) }
-
-// Together, these commands print all that there is to know of the mesh m.
-const whole_mesh: List<Text> = ["status m", "export m"]
-
-fn snapshot() -> List<Text> { whole_mesh.map(command => output(command)) }
-
-fn has_unfinished_ripple() -> Bool { output("status m").contains("unfinished") }
-
-fn squares_of(exported: Str) -> List<Square> {
-  exported.lines()[1..].map(row => {
-    numbers = row.split(',').map(word => word.to_int() else panic("it's a number"))
-    Square { x: numbers[0], y: numbers[1], side: numbers[2], quantity: numbers[4] }
-  })
-}
-
-// Does something to the machine's files that no command of the tool would.
-fn change_files(change: concurrent fn() fails io.Error) {
-  main_host().run_function(() => change() catch _ { panic("the disk works") })
-}
+pub fn main_with_small_pages() -> u8 { run(Sizes { leaf: 8, branch: 8, cache_pages: 6 }) }
 
 test "init makes an even grid" with scenarios {
   scenarios.run(main, autostart: false, () => {
@@ -138,9 +107,6 @@ test "one bad line refuses the whole input" with scenarios {
   })
 }
 
-// This touches more pages than the cache holds, so some are written before the commit.
-const scattered = "add 0 0 5\nadd 15 0 6\nmove 0 0 0 15 2\nset 15 15 9\nadd 7 7 1\nadd 8 8 1\n"
-
 test "whatever fails, apply makes all of its changes or none" with scenarios {
   with_tool(() => {
     _ = output("init m --base-level 3 --max-level 4")
@@ -222,11 +188,6 @@ test "a damaged file is reported, and never read as a mesh" (
   })
 }
 
-fn contents_of(path: Str) -> List<u8> { read_file_bytes(path) else panic("init made this file") }
-
-// This reads and rewrites every page of a mesh of 8 by 8 cells.
-fn add_to_each_cell() -> Text { List.filled_by(64, i => "add {i % 8} {i / 8} 1\n").join("") }
-
 test "after any damage, a mesh can be changed just if it passes check" (
   rewrites: u8,
   from_end: u32,
@@ -263,12 +224,6 @@ test "a mesh that has lost only a free page can still be changed" with scenarios
     _ = output("apply m", input: "add 0 0 1")
     expect output("cell m 0 0") == csv(["0,0,2,1,3"])
   })
-}
-
-const mesh_files: List<Text> = ["mesh.head", "mesh.pages"]
-
-fn copy_mesh(from: Str, to: Str) {
-  for name in mesh_files { write_file("{to}/{name}", contents_of("{from}/{name}")) }
 }
 
 fn with_page(pages: [u8], at: Int, replacement: [u8]) -> List<u8> {
@@ -368,11 +323,6 @@ test "a mesh from before there were stamps can be read and changed" with scenari
   })
 }
 
-fn tally(sharp: Int, rippled: Int, merges: Int, commits: Int) -> Text {
-  "splits for the threshold {sharp}\nsplits for the size rule {rippled}\n"
-    + "merges {merges}\ncommits {commits}\n"
-}
-
 test "adapt splits both sides of a sharp edge, and nothing that's at the threshold" with scenarios {
   with_tool(() => {
     _ = output("init m --base-level 2 --max-level 3")
@@ -413,21 +363,6 @@ test "a calm mesh merges back to its base level, and no further" with scenarios 
     expect output("export m") == even
   })
 }
-
-// Makes a staircase down to the first corner, with a sharp cell at its foot whose split has to
-// ripple up the steps. The opposite corner is refined and then calmed, so that it can merge.
-fn prepare_ripple() {
-  _ = output("init m --base-level 1 --max-level 6")
-  for (side, far_quantity) in [(32, 0), (16, 0), (8, 1010), (4, 1300)] {
-    steps = "set 0 0 1000\nset 0 {side} 0\nset {side} 0 0\nset {side} {side} 0"
-    _ = output("apply m", input: "{steps}\nset 63 63 {far_quantity}")
-    _ = output("adapt m --threshold 999")
-  }
-
-  _ = output("apply m", input: "set 2 2 1000\nset 63 63 0")
-}
-
-fn total_line(folder: Str) -> Text { output("status {folder}").lines()[3] }
 
 // Disk errors and power cuts are simulated apart. Together, the simulation demands that every byte
 // of a failed sync is written again, even in a free page that's never read. The test that fails
@@ -486,13 +421,6 @@ test "whichever sync fails, what the next adapt commits survives a power cut" wi
     )
     expect printed == tally(1, 9, 4, commits: 7)
   })
-}
-
-fn cut_ripple_short() {
-  prepare_ripple()
-  set_disk_fault(:error_after(6))
-  expect run_command("adapt m --threshold 999 --batch 1").exit_code == 4
-  set_disk_fault(:ok)
 }
 
 test "a ripple that was cut short shows in status" with scenarios {
@@ -626,21 +554,6 @@ test "writing to a hard-linked copy leaves the original whole" with scenarios {
   })
 }
 
-type Write = init | apply | adapt | fit
-
-fn run_write(write: Write, folder: Str) -> CommandResult {
-  match write {
-    :init => run_command("init {folder} --base-level 2 --max-level 3 --total 6400")
-    :apply => run_command("apply {folder}", input: "add 0 0 500")
-    :adapt => run_command("adapt {folder} --threshold 30")
-    :fit => run_command("fit {folder} --threshold 30", input: "box 1 1 2 3 20")
-  }
-}
-
-fn files_of(folder: Str) -> List<List<u8>?> {
-  mesh_files.map(name => read_file_bytes("{folder}/{name}"))
-}
-
 test "no writer changes a file while the pages have another link, and all work once it's gone" (
   history: [Write; 3],
   write: Write,
@@ -766,8 +679,7 @@ test "--if-commit is judged when apply gets its turn, and not when it starts" wi
 test "with --require-end, a number that was cut short isn't committed" with scenarios {
   with_tool(() => {
     _ = output("init m --base-level 1 --max-level 3 --total 400")
-    expect run_command("apply m --require-end", input: "set 4 0 7\nset 0 0 12")
-      == refusal("the input has no `end` line")
+    expect run_command("apply m --require-end", input: "set 4 0 7\nset 0 0 12") == refusal(no_end)
     expect total_line("m") == "total 400"
 
     _ = output("apply m --require-end", input: "set 4 0 7\nset 0 0 12345\nend\n")
@@ -926,9 +838,6 @@ test "a picture has a square for each cell, shaded by its density" with scenario
   })
 }
 
-// No cell is sharp or uneven by this threshold.
-const load_only = "fit m --threshold 9223372036854775807"
-
 test "fit sets each cell to the field's sum, and commits only if that changes one" with scenarios {
   with_tool(() => {
     _ = output("init m --base-level 1 --max-level 3 --total 400")
@@ -1071,22 +980,6 @@ test "a ripple stops if a neighbor's true quarters leave its first cell calm" wi
     expect output("cell m 2 4") == csv(["2,4,2,2,5"])
   })
 }
-
-// This has ripples, and makes the mesh of `prepare_ripple` both split and merge.
-const patches: List<Patch> = [
-  Patch { x: 30, y: 20, width: 5, height: 9, density: 12 },
-  Patch { x: 0, y: 24, width: 64, height: 2, density: 1 },
-]
-
-fn lines_of_patches() -> Text {
-  patches.map(it => "box {it.x} {it.y} {it.width} {it.height} {it.density}\n").join("")
-}
-
-fn holds_patches(exported: Str) -> Bool {
-  squares_of(exported).all(square => square.quantity == field_sum(patches, square))
-}
-
-const fit_in_small_commits = "fit m field --threshold 150 --batch 8"
 
 test "whatever fails, fit leaves the old mesh or the field's sums, and can finish" with scenarios {
   set_time_limit(120s)
@@ -1288,8 +1181,6 @@ test "two adapts of different parts act as if one ran first" with scenarios {
   })
 }
 
-const no_field = "the input has no box and no `end` line"
-
 test "a feeder that prints no field leaves the mesh as it was" with scenarios {
   with_tool(() => {
     _ = output("init n --base-level 1 --max-level 3 --total 400")
@@ -1402,8 +1293,6 @@ fn prepare(start: Start) {
     }
   }
 }
-
-fn remove_mesh(folder: Path) { change_files(() => io.remove_tree(folder)) }
 
 test "wherever a writer is suspended, each reader shows a whole commit and changes no file"
     with scenarios {
