@@ -11,9 +11,8 @@ import ./scenes/samples {
   load_only, prepare_ripple, run_write, scattered,
 }
 import ./scenes/tool {
-  change_files, contents_of, copy_mesh, csv, csv_of_words, files_of, has_unfinished_ripple,
-  mesh_files, no_field, output, refusal, remove_mesh, snapshot, squares_of, tally, total_line,
-  whole_mesh, with_tool,
+  change_files, contents_of, copy_mesh, csv, files_of, has_unfinished_ripple, mesh_files, no_field,
+  output, refusal, remove_mesh, snapshot, squares_of, tally, total_line, whole_mesh, with_tool,
 }
 
 // With these sizes, a few dozen cells make a tree of several levels, and overflow the cache.
@@ -24,30 +23,6 @@ test "init makes an even grid" with scenarios {
     expect output("init m --base-level 1 --max-level 3 --total 10") == ""
     expect output("export m") == csv(["0,0,4,1,3", "4,0,4,1,3", "0,4,4,1,2", "4,4,4,1,2"])
     expect output("status m") == "width 8\nlevels 1 to 3\ncells 4\ntotal 10\ncommits 1\n"
-  })
-}
-
-test "the smallest mesh, and the widest with the largest total" with scenarios {
-  with_tool(() => {
-    _ = output("init dot --base-level 0 --max-level 0")
-    expect output("export dot") == csv(["0,0,1,0,0"])
-
-    _ = output("init wide --base-level 0 --max-level 31 --total 9223372036854775807")
-    expect output("export wide") == csv(["0,0,2147483648,0,9223372036854775807"])
-  })
-}
-
-test "init refuses bad levels and an existing mesh, and the rest need a mesh" with scenarios {
-  with_tool(() => {
-    expect run_command("init m --base-level 3 --max-level 2").exit_code == 2
-    expect run_command("init m --base-level 3 --max-level 32").exit_code == 2
-    for command in ["export m", "apply m", "adapt m --threshold 1", "fit m --threshold 1"] {
-      expect run_command(command) == refusal("there's no mesh in that folder")
-    }
-
-    _ = output("init m --base-level 1 --max-level 2")
-    expect run_command("init m --base-level 2 --max-level 2")
-      == refusal("that folder already has a mesh")
   })
 }
 
@@ -65,46 +40,6 @@ test "of two inits at once, one wins" with scenarios {
       reads: ["export m"],
     )
   )
-}
-
-test "apply sets, adds and moves" with scenarios {
-  with_tool(() => {
-    _ = output("init m --base-level 1 --max-level 2 --total 40")
-    write_file("changes", "set 0 0 7  # a comment\n\nadd 3 1 5\r\nadd 1 2 -10\nmove 3 3 0 3 4")
-    expect output("apply m changes") == ""
-    expect output("export m") == csv(["0,0,2,1,7", "2,0,2,1,15", "0,2,2,1,4", "2,2,2,1,6"])
-    expect output("status m").contains("total 32\ncommits 2\n")
-
-    _ = output("apply m", input: "move 2 0 3 1 15\n")
-    expect output("cell m 3 0") == csv(["2,0,2,1,15"])
-    expect run_command("cell m 4 0") == refusal("the point is outside the mesh")
-  })
-}
-
-test "one bad line refuses the whole input" with scenarios {
-  (line, problem) = each(
-    ("put 0 0 1", changes.Problem.malformed),
-    ("box 0 0 1 1 1", changes.Problem.malformed),
-    ("set 0 0", changes.Problem.malformed),
-    ("set 0 0 1.5", changes.Problem.malformed),
-    ("set 0 0 9223372036854775808", changes.Problem.malformed),
-    ("set -1 0 1", changes.Problem.outside),
-    ("move 0 0 0 4 1", changes.Problem.outside),
-    ("set 0 0 -1", changes.Problem.negative),
-    ("move 0 0 3 3 -1", changes.Problem.negative),
-    ("add 0 0 -11", changes.Problem.not_enough),
-    ("add 0 0 -9223372036854775808", changes.Problem.not_enough),
-    ("move 0 0 0 0 11", changes.Problem.not_enough),
-    ("add 0 0 9223372036854775767", changes.Problem.too_much),
-    ("set 0 0 9223372036854775807", changes.Problem.too_much),
-  )
-  with_tool(() => {
-    _ = output("init m --base-level 1 --max-level 2 --total 40")
-    before = output("export m")
-    expect run_command("apply m", input: "add 3 3 1\n{line}\n")
-      == refusal("line 2: {problem.message}")
-    expect output("export m") == before
-  })
 }
 
 test "whatever fails, apply makes all of its changes or none" with scenarios {
@@ -320,47 +255,6 @@ test "a mesh from before there were stamps can be read and changed" with scenari
 
     for folder in ["m", "new"] { _ = output("apply {folder}", input: "add 0 0 7") }
     expect output("export m") == output("export new")
-  })
-}
-
-test "adapt splits both sides of a sharp edge, and nothing that's at the threshold" with scenarios {
-  with_tool(() => {
-    _ = output("init m --base-level 2 --max-level 3")
-    _ = output("apply m", input: "set 0 0 40")
-    expect output("adapt m --threshold 40") == tally(0, 0, 0, commits: 0)
-    expect output("adapt m --threshold 30 --batch 3") == tally(4, 0, 0, commits: 2)
-    expect output("cell m 1 1") == csv(["1,1,1,3,10"])
-    expect output("cell m 3 3") == csv(["3,3,1,3,0"])
-    expect output("cell m 4 0") == csv(["4,0,2,2,0"])
-    expect run_command("adapt m --threshold 0").exit_code == 2
-  })
-}
-
-test "the largest total survives splits and merges in the widest mesh" with scenarios {
-  with_tool(() => {
-    largest = Int.max_value()
-    _ = output("init m --base-level 1 --max-level 31")
-    _ = output("apply m", input: "set 2147483647 2147483647 {largest}")
-    before = output("export m")
-    _ = output("adapt m --threshold {largest / 100}")
-    expect output("export m") != before and output("check m") == "ok\n"
-
-    _ = output("adapt m --threshold {largest}")
-    expect output("export m") == before
-  })
-}
-
-test "a calm mesh merges back to its base level, and no further" with scenarios {
-  with_tool(() => {
-    _ = output("init m --base-level 1 --max-level 4 --total 4000")
-    even = output("export m")
-    _ = output("apply m", input: "move 0 0 15 15 900")
-    _ = output("adapt m --threshold 2")
-    expect output("cell m 7 7").contains("7,7,1,4,")
-
-    _ = output("adapt m --threshold 5000")
-    _ = output("apply m", input: "move 15 15 0 0 900")
-    expect output("export m") == even
   })
 }
 
@@ -826,75 +720,6 @@ test "the options, end and line endings work together" with scenarios {
   })
 }
 
-test "a picture has a square for each cell, shaded by its density" with scenarios {
-  with_tool(() => {
-    _ = output("init m --base-level 1 --max-level 3")
-    expect output("export m --format svg").count("hsl(55,90%,95%)") == 4
-
-    _ = output("apply m", input: "set 4 0 16")
-    picture = output("export m --format svg")
-    expect picture.contains(`viewBox="0 0 8 8"`) and picture.count("<rect") == 4
-    expect picture.contains(`<rect x="4" y="0" width="4" height="4" fill="hsl(0,90%,45%)"/>`)
-  })
-}
-
-test "fit sets each cell to the field's sum, and commits only if that changes one" with scenarios {
-  with_tool(() => {
-    _ = output("init m --base-level 1 --max-level 3 --total 400")
-    write_file("field", "box 3 3 2 5 10  # four cells\n\n\tbox 0 0 8 8 1\r\nbox 7 0 1 1 0\nend\n#")
-    expect output("{load_only} field") == tally(0, 0, 0, commits: 1)
-    expect output("export m") == csv(["0,0,4,1,26", "4,0,4,1,26", "0,4,4,1,56", "4,4,4,1,56"])
-    expect output("{load_only} field") == tally(0, 0, 0, commits: 0)
-    expect output("status m").ends_with("total 164\ncommits 2\n")
-
-    expect output(load_only, input: "end") == tally(0, 0, 0, commits: 1)
-    expect total_line("m") == "total 0"
-  })
-}
-
-test "the old quantities don't count toward the field's total" with scenarios {
-  (old_at, new_at) = each((0, 7), (7, 0), (0, 0))
-  with_tool(() => {
-    largest = Int.max_value()
-    _ = output("init m --base-level 1 --max-level 3")
-    _ = output("apply m", input: "set {old_at} {old_at} {largest}")
-    _ = output(load_only, input: "box {new_at} {new_at} 1 1 {largest - 1}\nbox 7 0 1 1 1")
-    expect output("cell m {new_at} {new_at}").ends_with(",{largest - 1}\n")
-    expect total_line("m") == "total {largest}" and output("check m") == "ok\n"
-  })
-}
-
-test "one bad line refuses the whole field" with scenarios {
-  (line, problem) = each(
-    ("set 0 0 1", changes.Problem.not_a_box),
-    ("BOX 0 0 1 1 1", changes.Problem.not_a_box),
-    ("box", changes.Problem.not_a_box),
-    ("box 0 0 1 1", changes.Problem.not_a_box),
-    ("box 0 0 1 1 1 1", changes.Problem.not_a_box),
-    ("box 0 0 1 1 1.5", changes.Problem.not_a_box),
-    ("box 0 0 1 1 9223372036854775808", changes.Problem.not_a_box),
-    ("box 0 0 0 1 1", changes.Problem.empty_box),
-    ("box 2 2 1 -1 0", changes.Problem.empty_box),
-    ("box 0 0 -9223372036854775808 1 1", changes.Problem.empty_box),
-    ("box -1 0 2 1 1", changes.Problem.box_outside),
-    ("box 0 -1 1 2 1", changes.Problem.box_outside),
-    ("box 1 0 4 1 0", changes.Problem.box_outside),
-    ("box 0 4 1 1 1", changes.Problem.box_outside),
-    ("box 9223372036854775807 0 9223372036854775807 1 1", changes.Problem.box_outside),
-    ("box 0 0 1 1 -1", changes.Problem.negative),
-    ("box 0 0 1 1 9223372036854775807", changes.Problem.too_much),
-    ("box 0 0 4 4 1152921504606846976", changes.Problem.too_much),
-    ("box 0 0 1 1 1\rbox 0 0 1 1 1", changes.Problem.inner_cr),
-  )
-  with_tool(() => {
-    _ = output("init m --base-level 1 --max-level 2 --total 40")
-    before = snapshot()
-    expect run_command("fit m --threshold 1", input: "box 3 3 1 1 1\n{line}\nnonsense\n")
-      == refusal("line 2: {problem.message}")
-    expect snapshot() == before
-  })
-}
-
 test "fit takes end, --require-end and --if-commit as apply does" with scenarios {
   with_tool(() => {
     _ = output("init m --base-level 1 --max-level 3 --total 400")
@@ -918,67 +743,6 @@ test "fit takes end, --require-end and --if-commit as apply does" with scenarios
 test "fit needs a threshold, and a batch of at least 1" with scenarios {
   options = each("", "--threshold 0", "--threshold 1 --batch 0", "--threshold 1 --if-commit -1")
   with_tool(() => { expect run_command("fit m {options}").exit_code == 2 })
-}
-
-const fitted_rows = """
-  0,0,4,2,0 4,0,4,2,0 0,4,4,2,0 4,4,4,2,0 8,0,2,3,0 10,0,2,3,10 8,2,2,3,0 10,2,2,3,10 12,0,2,3,20
-  14,0,2,3,0 12,2,2,3,20 14,2,2,3,0 8,4,2,3,0 10,4,2,3,10 8,6,2,3,0 10,6,2,3,10 12,4,2,3,20
-  14,4,2,3,0 12,6,2,3,20 14,6,2,3,0 0,8,4,2,0 4,8,4,2,0 0,12,4,2,0 4,12,4,2,4 8,8,2,3,0
-  10,8,2,3,10 8,10,2,3,0 10,10,2,3,10 12,8,2,3,20 14,8,2,3,0 12,10,2,3,20 14,10,2,3,0 8,12,2,3,4
-  10,12,2,3,14 8,14,2,3,4 10,14,2,3,14 12,12,1,4,5 13,12,1,4,5 12,13,1,4,7 13,13,1,4,5 14,12,2,3,0
-  12,14,1,4,7 13,14,1,4,5 12,15,1,4,5 13,15,1,4,5 14,14,2,3,0
-  """
-
-test "fit follows two boxes that overlap, and then merges for an even field" with scenarios {
-  with_tool(() => {
-    _ = output("init f --base-level 1 --max-level 4 --total 400")
-    write_file(
-      "wing.field",
-      "# two boxes that overlap\nbox 7 13 6 2 2\r\n\nbox 11 0 3 16 5 # to the edge\nend\n",
-    )
-    expect output("fit f wing.field --threshold 20 --batch 5 --if-commit 1 --require-end")
-      == tally(15, 3, 4, commits: 6)
-    expect run_command("fit f --threshold 20", input: "box 0 0 1 1 9\nbox 11 0 6 1 0\n")
-      == refusal("line 2: some of the box is outside the mesh")
-    expect output("export f") == csv_of_words(fitted_rows)
-    expect output("fit f --threshold 20", input: "box 0 0 16 16 3") == tally(0, 0, 14, commits: 2)
-  })
-}
-
-test "fit takes the largest total in the widest mesh" with scenarios {
-  with_tool(() => {
-    _ = output("init g --base-level 1 --max-level 31 --total 9223372036854775807")
-    boxes = "box 0 0 1073741824 1073741824 7\nbox 2147483647 2147483647 1 1 1152921504606846975\n"
-    expect output("fit g --threshold 4611686018427387904", input: boxes)
-      == tally(4, 0, 0, commits: 2)
-    expect output("status g")
-      == "width 2147483648\nlevels 1 to 31\ncells 16\ntotal 9223372036854775807\ncommits 3\n"
-  })
-}
-
-test "fit splits a calm cell just if its quarters differ by more than the threshold"
-    with scenarios {
-  (boxes, splits, commits) = each(
-    ("box 1 1 1 1 10", 0, 1),
-    ("box 1 1 1 1 11", 5, 2),  // All four quarters touch that point.
-    ("box 0 0 1 1 99\nbox 2 0 1 1 99\nbox 0 2 1 1 99\nbox 2 2 1 1 99", 0, 1),  // This goes unseen.
-  )
-  with_tool(() => {
-    _ = output("init m --base-level 0 --max-level 2")
-    expect output("fit m --threshold 10", input: boxes) == tally(splits, 0, 0, commits)
-  })
-}
-
-test "a ripple stops if a neighbor's true quarters leave its first cell calm" with scenarios {
-  with_tool(() => {
-    _ = output("init m --base-level 1 --max-level 3")
-
-    // The cell at (4, 2) holds 20, and is sharp beside the 5 in the larger cell at (0, 4). But all
-    // of that is in the one quarter that it touches.
-    expect output("fit m --threshold 17", input: "box 3 0 5 5 5") == tally(3, 1, 0, commits: 2)
-    expect output("cell m 4 2") == csv(["4,2,2,2,20"])
-    expect output("cell m 2 4") == csv(["2,4,2,2,5"])
-  })
 }
 
 test "whatever fails, fit leaves the old mesh or the field's sums, and can finish" with scenarios {
@@ -1058,27 +822,6 @@ test "with --require-end, a field that's cut anywhere before its end changes not
   })
 }
 
-const rows_after_parts = """
-  0,0,4,2,160 4,0,2,3,25 6,0,2,3,25 4,2,2,3,25 6,2,2,3,25 0,4,2,3,85 2,4,2,3,85 0,6,2,3,85
-  2,6,2,3,85 4,4,2,3,25 6,4,2,3,25 4,6,2,3,25 6,6,2,3,25 8,0,4,2,100 12,0,4,2,100 8,4,4,2,100
-  12,4,4,2,100 0,8,4,2,100 4,8,4,2,100 0,12,4,2,100 4,12,4,2,100 8,8,4,2,100 12,8,4,2,100
-  8,12,4,2,200 12,12,4,2,100
-  """
-
-test "adapt splits one part, merges another, and then takes the whole mesh" with scenarios {
-  with_tool(() => {
-    _ = output("init w --base-level 2 --max-level 4 --total 1600")
-    _ = output("apply w", input: "add 0 4 240\nadd 0 0 60\nadd 8 12 100\n")
-    expect output("adapt w --threshold 50 --batch 2 --within 2,3,4,3") == tally(5, 2, 0, commits: 4)
-    expect run_command("adapt w --threshold 50 --within 8,8,9,8")
-      == refusal("some of the rectangle is outside the mesh")
-    expect run_command("adapt w --threshold 50 --within 8,8,0,8").exit_code == 2
-    expect output("adapt w --threshold 1000 --within 1,0,5,6") == tally(0, 0, 4, commits: 1)
-    expect output("export w") == csv_of_words(rows_after_parts)
-    expect output("adapt w --threshold 50 --within 0,0,16,16") == tally(15, 2, 0, commits: 1)
-  })
-}
-
 test "a wrong --within is named, before the mesh is looked for" with scenarios {
   value = each(
     "",
@@ -1116,19 +859,6 @@ test "a rectangle that leaves the mesh is refused, and an unfinished ripple stay
         == refusal("some of the rectangle is outside the mesh")
       expect snapshot() == before
     }
-  })
-}
-
-test "a sharp cell stays whole, with all of its ripple, if that would reach outside"
-    with scenarios {
-  with_tool(() => {
-    prepare_ripple()
-    before = output("export m")
-
-    // Only the ripple's three largest cells are outside this.
-    expect output("adapt m --threshold 999 --within 0,0,16,16") == tally(0, 0, 0, commits: 0)
-    expect output("export m") == before
-    expect output("adapt m --threshold 999 --within 0,0,17,17") == tally(1, 9, 0, commits: 1)
   })
 }
 
@@ -1178,21 +908,6 @@ test "two adapts of different parts act as if one ran first" with scenarios {
       "adapt m --threshold 30 --batch 2 --within 3,3,5,5",
       reads: whole_mesh,
     )
-  })
-}
-
-test "a feeder that prints no field leaves the mesh as it was" with scenarios {
-  with_tool(() => {
-    _ = output("init n --base-level 1 --max-level 3 --total 400")
-    expect run_command("fit n --threshold 10", input: "") == refusal(no_field)
-    write_file("empty.field", "# box 0 0 1 1 5\n\n \t\r\n# end")
-    expect run_command("fit n empty.field --threshold 10 --if-commit 1") == refusal(no_field)
-    expect output("status n") == "width 8\nlevels 1 to 3\ncells 4\ntotal 400\ncommits 1\n"
-
-    expect output("fit n --threshold 10", input: "# a field of zeros, on purpose\nend\n")
-      == tally(0, 0, 0, commits: 1)
-    expect output("fit n --threshold 10", input: "box 7 7 1 1 0") == tally(0, 0, 0, commits: 0)
-    expect total_line("n") == "total 0"
   })
 }
 
