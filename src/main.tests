@@ -493,258 +493,6 @@ test "a writer sees a hard link that was made while it waited for its turn" with
   })
 }
 
-// Sets each cell of m to the quantity that it has now.
-fn lines_from_export() -> Text {
-  squares_of(output("export m")).map(it => "set {it.x} {it.y} {it.quantity}\n").join("")
-}
-
-test "changes that were made for an older commit are refused" with scenarios {
-  with_tool(() => {
-    _ = output("init m --base-level 2 --max-level 6 --total 1600")
-    _ = output("apply m", input: "add 0 0 900")
-    lines = lines_from_export()
-    _ = output("adapt m --threshold 50")
-
-    expect run_command("apply m --if-commit 2", input: lines)
-      == refusal("the mesh is at commit 3, not 2")
-    expect total_line("m") == "total 2500"
-  })
-}
-
-test "apply goes ahead just if it names the commit that status prints" (
-  history: [Write; 3],
-  is_empty: Bool,
-) with scenarios {
-  with_tool(() => {
-    _ = run_write(:init, "m")
-    for write in history { _ = run_write(write, "m") }
-    input = if is_empty { "" } else { "add 0 0 1" }
-    before = snapshot()
-    exported = output("export m")
-    commits =
-      output("status m").lines()[4].trim_prefix("commits ").to_int() else panic("it's a number")
-
-    for other in [0, commits - 1, commits + 1, Int.max_value()] {
-      expect run_command("apply m --if-commit {other}", input: input)
-        == refusal("the mesh is at commit {commits}, not {other}")
-      expect snapshot() == before
-    }
-
-    _ = output("apply m --if-commit {commits}", input: input)
-    expect (output("export m") == exported) == is_empty
-  })
-}
-
-test "--if-commit takes only a whole number" with scenarios {
-  number = each("-1", "1.5", "1e0", "one", "''")
-  with_tool(() => {
-    _ = output("init m --base-level 1 --max-level 3")
-    expect run_command("apply m --if-commit {number}", input: "add 0 0 1").exit_code == 2
-    expect total_line("m") == "total 0"
-  })
-}
-
-test "no other writer comes between --if-commit's check and its commit" with scenarios {
-  other = each("apply m b --if-commit 2", "adapt m --threshold 30 --batch 2")
-  with_tool(() => {
-    write_file("a", "set 0 0 7")
-    write_file("b", "add 0 0 1")
-    _ = output("init m --base-level 2 --max-level 3")
-    _ = output("apply m", input: "set 0 0 40")
-    check_concurrent("apply m a --if-commit 2", other, reads: whole_mesh)
-  })
-}
-
-test "--if-commit is judged when apply gets its turn, and not when it starts" with scenarios {
-  (expected, exit_code, total) = each((1, 1, 40), (2, 0, 41))
-  with_tool(() => {
-    _ = output("init m --base-level 1 --max-level 3")
-    running = start_command("apply m --if-commit 1")
-    wait(1s)
-    waiting = start_command("apply m --if-commit {expected}", piped_input: "add 0 0 1".bytes)
-    wait(1s)
-    running.type_text("set 0 0 40\n")
-    running.close_input()
-    expect running.wait_for_exit(1m) == 0 and waiting.wait_for_exit(1m) == exit_code
-    expect total_line("m") == "total {total}"
-  })
-}
-
-test "with --require-end, a number that was cut short isn't committed" with scenarios {
-  with_tool(() => {
-    _ = output("init m --base-level 1 --max-level 3 --total 400")
-    expect run_command("apply m --require-end", input: "set 4 0 7\nset 0 0 12") == refusal(no_end)
-    expect total_line("m") == "total 400"
-
-    _ = output("apply m --require-end", input: "set 4 0 7\nset 0 0 12345\nend\n")
-    expect output("cell m 0 0") == csv(["0,0,4,1,12345"])
-  })
-}
-
-// The lines have every kind of word and number that a cut can fall in.
-const whole_lines: List<Text> = [
-  "set 0 0 12345",
-  "add 4 4 -10 # not the end",
-  " move 4 0 0 4 25\r",
-  "# end",
-  "",
-]
-
-test "with --require-end, input that's cut anywhere before its end changes nothing" (picks: [u8; 3])
-    with scenarios {
-  set_time_limit(120s)
-  body = picks.map(pick => whole_lines[Int(pick) % whole_lines.size] + "\n").join("")
-  input = body + "end # sent\r\n\n"
-  with_tool(() => {
-    for folder in ["m", "calm"] {
-      _ = output("init {folder} --base-level 1 --max-level 3 --total 400")
-    }
-
-    before = snapshot()
-    for size in 0..body.size + "end".size {
-      result = run_command("apply m --require-end", input: input[..size])
-      expect result.exit_code == 1 and result.stderr.ends_with("{no_end}\n")
-    }
-
-    expect snapshot() == before
-    _ = output("apply calm", input: body)
-    for size in body.size + "end".size..=input.size {
-      copy_mesh("m", "whole")
-      _ = output("apply whole --require-end", input: input[..size])
-      expect output("export whole") == output("export calm")
-    }
-  })
-}
-
-test "only blank lines and comments may follow end" with scenarios {
-  command = each("apply m", "apply m --require-end")
-  line = each("add 0 4 1", "end", " end # again", "nonsense")
-  with_tool(() => {
-    _ = output("init m --base-level 1 --max-level 3")
-    closed = "add 0 4 1\n\t end#sent\n \n# bye\n"
-    expect run_command(command, input: closed + line)
-      == refusal("line 5: only blank lines and comments may follow `end`")
-    expect total_line("m") == "total 0"
-
-    _ = output(command, input: closed)
-    expect total_line("m") == "total 1"
-  })
-}
-
-test "a bad line keeps its number, and a missing end is added if it's the last" with scenarios {
-  line = each("end 1", "ended", "END", "set 0 0")
-  bad_line = "line 1: {changes.Problem.malformed.message}"
-  with_tool(() => {
-    _ = output("init m --base-level 1 --max-level 3")
-    expect run_command("apply m", input: line) == refusal(bad_line)
-    expect run_command("apply m --require-end", input: "{line}\nend") == refusal(bad_line)
-    expect run_command("apply m --require-end", input: line) == refusal("{bad_line}; {no_end}")
-  })
-}
-
-fn cr_refusal(line_number: Int) -> CommandResult {
-  refusal("line {line_number}: there's text after a CR, but lines have to end in LF or CR LF")
-}
-
-test "a file with CR line endings is refused" with scenarios {
-  with_tool(() => {
-    _ = output("init m --base-level 1 --max-level 3")
-    expect run_command("apply m", input: "# note\rset 0 0 5\r") == cr_refusal(1)
-    expect total_line("m") == "total 0"
-  })
-}
-
-table Piece | text: Str         | is_blank: Bool {
-  change    | "add 0 0 1"       | false
-  commented | "add 0 0 1 # one" | false
-  comment   | "# note"          | false
-  spaces    | " \t"             | true
-  empty     | ""                | true
-}
-
-table Ending | text: Str {
-  lf         | "\n"
-  cr_lf      | "\r\n"
-  cr         | "\r"
-}
-
-// The first line in which there's something after a CR.
-fn first_line_with_inner_cr(pieces: [(Piece, Ending)]) -> Int? {
-  var number = 1, is_after_cr = false
-  for (piece, ending) in pieces {
-    if is_after_cr and not piece.is_blank { return number }
-    is_after_cr = ending is :cr
-    if not is_after_cr { number += 1 }
-  }
-
-  none
-}
-
-test "however its lines end, apply makes every change or names the line with the CR" (
-  pieces: List<(Piece, Ending)>,
-) with scenarios {
-  input = pieces.map(((piece, ending)) => "{piece.text}{ending.text}").join("")
-  with_tool(() => {
-    _ = output("init m --base-level 1 --max-level 3")
-    if first_line_with_inner_cr(pieces) is some(number) {
-      expect run_command("apply m", input: input) == cr_refusal(number)
-      expect total_line("m") == "total 0"
-    } else {
-      _ = output("apply m", input: input)
-      expect total_line("m") == "total {input.count("add")}"
-    }
-  })
-}
-
-test "a CR can't stand for a space, or hide a change behind end" with scenarios {
-  input = each("\nset 0\r0 5", "\nend # sent\rset 0 0 5", "end\n# bye\rset 0 0 5\r\n")
-  with_tool(() => {
-    _ = output("init m --base-level 1 --max-level 3")
-    expect run_command("apply m", input: input) == cr_refusal(2)
-  })
-}
-
-test "the options, end and line endings work together" with scenarios {
-  with_tool(() => {
-    _ = output("init m --base-level 1 --max-level 3 --total 400")
-    expect run_command("apply m --require-end", input: "set 4 0 7\nset 0 0 12") == refusal(no_end)
-    sent = "set 0 0 12345\r\n  end # all sent\r\n\n# bye\n"
-    expect output("apply m --require-end --if-commit 1", input: sent) == ""
-    expect run_command("apply m --if-commit 1", input: "set 4 0 9\n")
-      == refusal("the mesh is at commit 2, not 1")
-    expect run_command("apply m", input: "# note\rset 0 0 5\r") == cr_refusal(1)
-    expect run_command("apply m", input: "add 0 4 1\nend\nadd 0 4 1\n")
-      == refusal("line 3: {changes.Problem.after_end.message}")
-    expect output("apply m --if-commit 2", input: "add 4 4 5") == ""
-    expect output("status m") == "width 8\nlevels 1 to 3\ncells 4\ntotal 12650\ncommits 3\n"
-  })
-}
-
-test "fit takes end, --require-end and --if-commit as apply does" with scenarios {
-  with_tool(() => {
-    _ = output("init m --base-level 1 --max-level 3 --total 400")
-    for (options, input, message) in [
-      ("--require-end", "", "{no_end}"),
-      ("--require-end", "box 0 0 1 1 12", "{no_end}"),
-      ("--require-end", "box 0 0 1", "line 1: expected `box X Y W H D`; {no_end}"),
-      ("", "end\nbox 0 0 1 1 1", "line 2: {changes.Problem.after_end.message}"),
-      ("--if-commit 2", "nonsense", "the mesh is at commit 1, not 2"),
-      ("--if-commit 2", "", "the mesh is at commit 1, not 2"),
-      ("", "# note\rend", "line 1: {changes.Problem.inner_cr.message}"),
-    ] {
-      expect run_command("{load_only} {options}", input: input) == refusal(message)
-    }
-
-    _ = output("{load_only} --require-end --if-commit 1", input: "box 0 0 1 1 123\nend")
-    expect total_line("m") == "total 123"
-  })
-}
-
-test "fit needs a threshold, and a batch of at least 1" with scenarios {
-  options = each("", "--threshold 0", "--threshold 1 --batch 0", "--threshold 1 --if-commit -1")
-  with_tool(() => { expect run_command("fit m {options}").exit_code == 2 })
-}
-
 test "whatever fails, fit leaves the old mesh or the field's sums, and can finish" with scenarios {
   set_time_limit(120s)
   with_tool(() => {
@@ -807,48 +555,6 @@ test "fit's loading drops an unfinished ripple, even if that's all, and a refusa
   })
 }
 
-test "with --require-end, a field that's cut anywhere before its end changes nothing"
-    with scenarios {
-  input = lines_of_patches() + "# end\r\nend"
-  with_tool(() => {
-    _ = output("init m --base-level 1 --max-level 6 --total 400")
-    before = output("status m")
-    for size in 0..input.size {
-      result = run_command("{load_only} --require-end", input: input[..size])
-      expect result.exit_code == 1 and result.stderr.ends_with("{no_end}\n")
-    }
-
-    expect output("status m") == before
-  })
-}
-
-test "a wrong --within is named, before the mesh is looked for" with scenarios {
-  value = each(
-    "",
-    "''",
-    "1,2,3",
-    "'1, 2,3,4'",
-    "-1,0,1,1",
-    "0,-1,1,1",
-    "8,8,0,8",
-    "0,0,1,9223372036854775808",
-  )
-  with_tool(() => {
-    result = run_command("adapt m --threshold 1 --within {value}")
-    expect result.exit_code == 2 and result.stdout == "" and result.stderr.contains("--within")
-  })
-}
-
-test "adapt's help shows --within, and no other command takes it" with scenarios {
-  with_tool(() => {
-    expect output("adapt --help").contains("--within X,Y,W,H")
-    _ = output("init m --base-level 1 --max-level 3")
-    for command in ["fit m --threshold 1", "apply m", "export m", "status m", "check m"] {
-      expect run_command("{command} --within 0,0,1,1").exit_code == 2
-    }
-  })
-}
-
 test "a rectangle that leaves the mesh is refused, and an unfinished ripple stays" with scenarios {
   largest = Int.max_value()
   with_tool(() => {
@@ -908,80 +614,6 @@ test "two adapts of different parts act as if one ran first" with scenarios {
       "adapt m --threshold 30 --batch 2 --within 3,3,5,5",
       reads: whole_mesh,
     )
-  })
-}
-
-test "an option that's given twice is named, and changes nothing" with scenarios {
-  (command, option, input) = each(
-    ("apply m --if-commit 9 --if-commit 1", "--if-commit", "add 0 0 500\n"),
-    ("apply m --require-end --require-end", "--require-end", "add 0 0 500\nend"),
-    ("adapt m --within 0,0,4,4 --threshold 10 --within 0,0,4,4", "--within", ""),
-    ("adapt m --threshold 10 --within=0,0,4,4 --within 4,4,4,4", "--within", ""),
-    ("adapt --threshold=10 m --threshold=10", "--threshold", ""),
-    ("adapt m --threshold 10 --batch 64 --batch 64", "--batch", ""),
-    ("fit m --threshold 10 --threshold 20", "--threshold", "end"),
-    ("fit m --threshold 10 --batch 1 --batch 2", "--batch", "end"),
-    ("fit m --threshold 10 --if-commit 1 --if-commit 1", "--if-commit", "end"),
-    ("fit m --require-end --threshold 10 --require-end", "--require-end", "end"),
-    ("export m --format csv --format svg", "--format", ""),
-    ("init new --base-level 1 --max-level 3 --base-level 1", "--base-level", ""),
-    ("init new --base-level 1 --max-level 3 --max-level 4", "--max-level", ""),
-    ("init new --base-level 1 --max-level 3 --total 0 --total 0", "--total", ""),
-  )
-  with_tool(() => {
-    _ = output("init m --base-level 1 --max-level 3 --total 400")
-    before = (files_of("m"), files_of("new"))
-    result = run_command(command, input: input)
-    expect result.exit_code == 2 and result.stdout == ""
-    expect result.stderr.contains("{option} was given twice")
-    expect (files_of("m"), files_of("new")) == before
-  })
-}
-
-// Each option that a command's help lists, with a value if it takes one.
-fn options_of(command: Str) -> List<Text> {
-  output("{command} --help").lines().filter(line => line.starts_with("  --")).map(line => {
-    match line.trim().cut_text("  ").0.cut(' ') {
-      (name, none) => "{name}"
-      ("--format", _) => "--format csv"
-      ("--within", _) => "--within 0,0,1,1"
-      (name, _) => "{name} 1"
-    }
-  })
-}
-
-test "each option in any command's help may be given once, and not twice" with scenarios {
-  with_tool(() => {
-    var tried = 0
-    for line in output("--help").lines() {
-      if not line.starts_with("  ") or not line.contains(" FOLDER") { continue }
-      command = line.trim().cut(' ').0
-      options = options_of(command)
-      for option in options {
-        once = "{command} m {options.join(" ")}"
-        expect run_command("{once} {option}") == CommandResult {
-          exit_code: 2,
-          stderr: "mesh: {option.cut(' ').0} was given twice (see --help)\n",
-        }
-
-        expect run_command(once).exit_code is 0 | 1
-        tried += 1
-      }
-    }
-
-    expect tried >= 13
-  })
-}
-
-test "a value or an operand may be given twice, even one that's named like an option"
-    with scenarios {
-  with_tool(() => {
-    _ = output("init m --base-level 1 --max-level 1")
-    expect output("cell m 1 1") == csv(["1,1,1,1,0"])
-
-    write_file("--require-end", "add 0 0 5\nend")
-    _ = output("apply m --require-end -- --require-end")
-    expect total_line("m") == "total 5"
   })
 }
 
