@@ -28,6 +28,15 @@ test "a damaged file is reported, and never read as a mesh" (
   })
 }
 
+test "files that were never a mesh are reported as damaged" with scenarios {
+  with_tool(() => {
+    write_file("d/mesh.head", "not a head\n")
+    write_file("d/mesh.pages", "not pages\n")
+    result = run_command("export d")
+    expect result.exit_code == 3 and result.stdout == "" and result.stderr.contains("damaged")
+  })
+}
+
 test "after any damage, a mesh can be changed just if it passes check" (
   rewrites: u8,
   from_end: u32,
