@@ -46,53 +46,99 @@ fn adapt_fully(threshold: Int, within: Window? = none) -> Tally {
   adapt_for(1_000_000, threshold, 64, () => {}, within).tally
 }
 
-// Changes and adapts a mesh several times, with kills, and returns the model that it has matched.
-fn compare_with_model(seed: u64) -> Model {
-  var rng = random.new(seed)
-  mesh.create("m", Levels { base: 1, max: 4 }, rng.below(300), tiny)
-  var model = Model { squares: committed_squares(), base_side: 8 }, tallies = List<Tally>()
-  for _ in 0..6 {
-    // Thresholds near the quantities give uneven meshes and many ties.
-    scale = [4, 40, 400][rng.below(3)]
-    for _ in 0..rng.below(4) {
-      square = model.squares[rng.below(model.squares.size)]
-      quantity = rng.below(4 * scale)
-      set(square.x, square.y, quantity)
-      model.set(square.x, square.y, quantity)
-    }
-
-    threshold = 1 + rng.below(scale)
-    total = model.squares.sum(square => square.quantity)
-    loop {
-      outcome = adapt_for(1 + rng.below(6), threshold, 1 + rng.below(5), () => {
-        squares = committed_squares()
-        expect is_gentle(squares) and covers_once(squares, 16)
-        expect squares.sum(square => square.quantity) == total
-      })
-
-      tallies.push(outcome.tally)
-      if outcome.is_done { break }
-    }
-
-    model.adapt(threshold)
-    expect committed_squares() == model.squares
-    expect adapt_fully(threshold) == Tally {}
-  }
-
+fn expect_same_steps(tallies: [Tally], model: Model) {
   expect tallies.sum(tally => tally.threshold_splits) == model.threshold_splits
   expect tallies.sum(tally => tally.size_rule_splits) == model.size_rule_splits
   expect tallies.sum(tally => tally.merges) == model.merges
-  model
+}
+
+// Adapts a mesh that's 16 wide to the end, with kills, and checks each commit. Returns each run's
+// tally.
+fn adapt_with_kills(edit rng: random.Rng, threshold: Int, within: Window?) -> List<Tally> {
+  var tallies = List<Tally>(), earlier = committed_squares()
+  loop {
+    outcome = adapt_for(1 + rng.below(6), threshold, 1 + rng.below(5), () => {
+      squares = committed_squares()
+      expect_valid(squares, total_of(earlier))
+      if within is some(window) { expect keeps_outside(earlier, squares, window) }
+      earlier = squares
+    }, within)
+
+    tallies.push(outcome.tally)
+    if outcome.is_done { return tallies }
+  }
+}
+
+fn total_of(squares: [Square]) -> Int { squares.sum(square => square.quantity) }
+
+fn expect_valid(squares: [Square], total: Int) {
+  expect is_gentle(squares) and covers_once(squares, 16) and total_of(squares) == total
+}
+
+// What each adapt of a comparison takes in.
+table Scope  | rounds: Int {
+  whole_mesh | 6
+  one_part   | 10
+}
+
+// Changes and adapts a mesh several times, with kills. Returns the model that it has matched, and
+// how many of the adapts of a part left a sharp cell inside.
+fn compare_with_model(seed: u64, scope: Scope) -> (Model, Int) {
+  var rng = random.new(seed), tallies = List<Tally>(), held_back = 0
+  mesh.create("m", Levels { base: 1, max: 4 }, rng.below(300), tiny)
+  var model = Model { squares: committed_squares(), base_side: 8 }
+  for _ in 0..scope.rounds {
+    // Thresholds near the quantities give uneven meshes and many ties.
+    scale = [4, 40, 400][rng.below(3)]
+    for _ in 0..rng.below(4) {
+      (x, y) = if scope is :one_part {
+        (rng.below(16), rng.below(16))
+      } else {
+        square = model.squares[rng.below(model.squares.size)]
+        (square.x, square.y)
+      }
+
+      quantity = rng.below(4 * scale)
+      set(x, y, quantity)
+      model.set(x, y, quantity)
+    }
+
+    expect committed_squares() == model.squares
+    threshold = 1 + rng.below(scale)
+    within: Window? = if scope is :one_part { random_window(edit rng, 16) } else { none }
+    tallies.append(adapt_with_kills(edit rng, threshold, within))
+
+    model.adapt(threshold, within)
+    expect committed_squares() == model.squares
+    expect adapt_fully(threshold, within) == Tally {}
+    if within is some(window) { held_back += Int(model.has_sharp_inside(threshold, window)) }
+  }
+
+  expect_same_steps(tallies, model)
+  (model, held_back)
 }
 
 test "however often it's stopped, adapt matches the model, and every commit is valid" (seed: u64) {
   set_time_limit(120s)
-  _ = compare_with_model(seed)
+  _ = compare_with_model(seed, :whole_mesh)
 }
 
 test "the comparison reaches ripples and merges" {
-  model = compare_with_model(1)
+  (model, _) = compare_with_model(1, :whole_mesh)
   expect model.threshold_splits > 10 and model.size_rule_splits > 3 and model.merges > 10
+}
+
+test "however often it's stopped, adapt matches the model in a part, and keeps the rest" (
+  seed: u64,
+) {
+  set_time_limit(120s)
+  _ = compare_with_model(seed, :one_part)
+}
+
+test "the comparison of parts reaches ripples, merges and cells that are held back" {
+  (model, held_back) = compare_with_model(1, :one_part)
+  expect model.threshold_splits > 10 and model.size_rule_splits > 3 and model.merges > 3
+  expect held_back > 0
 }
 
 // Starts from a mesh that's refined down to one point, with a sharp cell there and at a few other
@@ -120,9 +166,7 @@ fn compare_deep_mesh(seed: u64, max_level: Int) -> Model {
   }
 
   expect model.squares.size == 4
-  expect tallies.sum(tally => tally.threshold_splits) == model.threshold_splits
-  expect tallies.sum(tally => tally.size_rule_splits) == model.size_rule_splits
-  expect tallies.sum(tally => tally.merges) == model.merges
+  expect_same_steps(tallies, model)
   model
 }
 
@@ -164,11 +208,9 @@ test "whatever changes between stops, each commit is valid and counted" (seed: u
   mesh.create("m", Levels { base: 1, max: 4 }, 0, tiny)
   for _ in 0..40 {
     if rng.below(2) == 0 { set(rng.below(16), rng.below(16), rng.below(1000)) }
-    total = committed_squares().sum(square => square.quantity)
+    total = total_of(committed_squares())
     _ = adapt_for(1 + rng.below(3), 1 + rng.below(2000), 1, () => {
-      squares = committed_squares()
-      expect is_gentle(squares) and covers_once(squares, 16)
-      expect squares.sum(square => square.quantity) == total
+      expect_valid(committed_squares(), total)
     })
   }
 }
@@ -233,60 +275,6 @@ test "the longest ripple isn't begun unless even its farthest cells are inside" 
   model.adapt(999, window)
   expect committed_squares() == model.squares
   expect (model.square_at(2, 2).side == 1) == (width > half and height > half)
-}
-
-// Adapts one part of a mesh after another, with kills. Returns the model that it has matched, and
-// how many of the runs left a sharp cell inside.
-fn compare_parts_with_model(seed: u64) -> (Model, Int) {
-  var rng = random.new(seed), tallies = List<Tally>(), held_back = 0
-  mesh.create("m", Levels { base: 1, max: 4 }, rng.below(300), tiny)
-  var model = Model { squares: committed_squares(), base_side: 8 }
-  for _ in 0..10 {
-    scale = [4, 40, 400][rng.below(3)]
-    for _ in 0..rng.below(4) {
-      (x, y, quantity) = (rng.below(16), rng.below(16), rng.below(4 * scale))
-      set(x, y, quantity)
-      model.set(x, y, quantity)
-    }
-
-    threshold = 1 + rng.below(scale)
-    window = random_window(edit rng, 16)
-    var earlier = copy model.squares
-    loop {
-      outcome = adapt_for(1 + rng.below(6), threshold, 1 + rng.below(5), () => {
-        squares = committed_squares()
-        expect is_gentle(squares) and covers_once(squares, 16)
-        expect keeps_outside(earlier, squares, window)
-        earlier = squares
-      }, window)
-
-      tallies.push(outcome.tally)
-      if outcome.is_done { break }
-    }
-
-    model.adapt(threshold, window)
-    expect committed_squares() == model.squares
-    expect adapt_fully(threshold, window) == Tally {}
-    held_back += Int(model.has_sharp_inside(threshold, window))
-  }
-
-  expect tallies.sum(tally => tally.threshold_splits) == model.threshold_splits
-  expect tallies.sum(tally => tally.size_rule_splits) == model.size_rule_splits
-  expect tallies.sum(tally => tally.merges) == model.merges
-  (model, held_back)
-}
-
-test "however often it's stopped, adapt matches the model in a part, and keeps the rest" (
-  seed: u64,
-) {
-  set_time_limit(120s)
-  _ = compare_parts_with_model(seed)
-}
-
-test "the comparison of parts reaches ripples, merges and cells that are held back" {
-  (model, held_back) = compare_parts_with_model(1)
-  expect model.threshold_splits > 10 and model.size_rule_splits > 3 and model.merges > 3
-  expect held_back > 0
 }
 
 test "a rectangle over the whole mesh changes neither the steps nor their order" (seed: u64) {
