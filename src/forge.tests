@@ -1,11 +1,13 @@
 // Puts a model's squares on disk behind the engine's back, whatever the rules say of them.
 import bytes
+import ./cell { Cell }
 import ./curve
 import ./mesh { Levels, Mesh, Summary }
 import ./model { Square }
 import ./page { Run }
 import ./tree { Sizes }
 
+// With these sizes, a few dozen cells make a tree of several levels.
 pub const tiny = Sizes { leaf: 8, branch: 8, cache_pages: 12 }
 
 pub fn quarters(run: Run) -> List<Run> {
@@ -31,11 +33,12 @@ pub fn create(levels: Levels, squares: [Square]) {
   forged.commit(bytes.encode(Summary { levels, cell_count: squares.size, total }))
 }
 
+pub fn square_of(cell: Cell) -> Square {
+  Square { x: cell.x, y: cell.y, side: cell.side, quantity: cell.quantity }
+}
+
 pub fn committed_squares() -> List<Square> {
   var source: Mesh = mesh.open_to_read("m", tiny), squares = List<Square>()
-  source.each_cell(cell => {
-    squares.push(Square { x: cell.x, y: cell.y, side: cell.side, quantity: cell.quantity })
-  })
-
+  source.each_cell(cell => squares.push(square_of(cell)))
   squares
 }

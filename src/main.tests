@@ -1,9 +1,9 @@
 // These tests run the whole command with its real page sizes. The rest are in scenes/, by subject.
 import server/scenarios { run_command, write_file }
+import ./forge { tiny }
 import ./scenes/tool { csv, output, tally }
 
-// With these sizes, a few dozen cells make a tree of several levels, and overflow the cache.
-pub fn main_with_small_pages() -> u8 { run(Sizes { leaf: 8, branch: 8, cache_pages: 6 }) }
+pub fn main_with_small_pages() -> u8 { run(Sizes { ..tiny, cache_pages: 6 }) }
 
 test "init makes an even grid" with scenarios {
   scenarios.run(main, autostart: false, () => {

@@ -1,14 +1,10 @@
 import io
 import random
 import system { FakeDisk }
-import ./forge { tiny }
-import ./model as plain { Model, Square, random_point, touch }
+import ./forge { square_of, tiny }
+import ./model as plain { Model, random_point, touch }
 
 with Fs, Disk, FileInfo, FileControl = FakeDisk.new()
-
-fn square_of(cell: Cell) -> Square {
-  Square { x: cell.x, y: cell.y, side: cell.side, quantity: cell.quantity }
-}
 
 test "at every level, a cell's neighbors are just the cells that touch it" (seed: u64) {
   set_time_limit(120s)

@@ -12,11 +12,15 @@ fn create_with(quantity: Int) {
   pager.commit(Head { root, note: [] })
 }
 
+fn replace_root(edit pager: Pager, edit head: Head, quantity: Int) {
+  _ = pager.remove(head.root)
+  head.root = pager.add(leaf_of(quantity), 0)
+}
+
 fn commit_each(quantities: [Int]) {
   var (pager, head) = open_to_write("m", 4)
   for quantity in quantities {
-    _ = pager.remove(head.root)
-    head.root = pager.add(leaf_of(quantity), 0)
+    replace_root(edit pager, edit head, quantity)
     pager.commit(head)
   }
 }
@@ -40,8 +44,8 @@ test "a folder holds a mesh from its first commit on" {
 test "pages that are written but not committed change nothing" {
   create_with(1)
   var (pager, head) = open_to_write("m", 4)
-  _ = pager.remove(head.root)
-  for _ in 0..9 { _ = pager.add(leaf_of(2), 0) }
+  replace_root(edit pager, edit head, 2)
+  for _ in 0..8 { _ = pager.add(leaf_of(2), 0) }
   pager.make_room()
   expect pages_in_file() > 1 and holds(1)
 }
@@ -71,8 +75,7 @@ test "a writer keeps to its own mesh when another takes the folder's name" {
   io.rename("m", "moved")
   create_with(2)
 
-  _ = pager.remove(head.root)
-  head.root = pager.add(leaf_of(3), 0)
+  replace_root(edit pager, edit head, 3)
   pager.commit(head)
   expect holds(2) and holds(3, "moved")
 }
@@ -115,6 +118,15 @@ test "a page that one commit writes twice is reported, if the second write is lo
   expect holds(1) fails Damaged { what: "page 0 is corrupt" }
 }
 
+// Writes two pages, and then fails to sync them.
+fn fail_to_commit() {
+  var (pager, head) = open_to_write("m", 4)
+  _ = pager.add(leaf_of(9), 0)
+  replace_root(edit pager, edit head, 9)
+  Disk.failing_syncs = 1
+  expect pager.commit(head) fails io.Error { .. }
+}
+
 // A block that was first written before a failed sync is never saved, even if it's written again,
 // until the file has been cut back before it.
 test "a commit doesn't reuse the space that a failed sync added, though a reader was there" {
@@ -125,8 +137,7 @@ test "a commit doesn't reuse the space that a failed sync added, though a reader
   var (pager, head) = open_to_write("m", 4)
   _ = take reader
   for quantity in [1, 2] {
-    _ = pager.remove(head.root)
-    head.root = pager.add(leaf_of(quantity), 0)
+    replace_root(edit pager, edit head, quantity)
     pager.commit(head)
   }
 
@@ -155,8 +166,7 @@ test "writers that stop as they open the mesh keep the pages that a power cut ma
 
   // This commit is in the first page, so the last one looks free. But its head isn't durable.
   var (pager, head) = open_to_write("m", 4)
-  _ = pager.remove(head.root)
-  head.root = pager.add(leaf_of(2), 0)
+  replace_root(edit pager, edit head, 2)
   Disk.syncs_before_failure = 2
   expect pager.commit(head) fails InDoubt { .. }
   _ = take pager
@@ -172,13 +182,4 @@ test "writers that stop as they open the mesh keep the pages that a power cut ma
   expect holds(1) or holds(2)
   commit_each([3])
   expect holds(3)
-}
-
-fn fail_to_commit() {
-  var (pager, head) = open_to_write("m", 4)
-  _ = pager.remove(head.root)
-  _ = pager.add(leaf_of(9), 0)
-  head.root = pager.add(leaf_of(9), 0)
-  Disk.failing_syncs = 1
-  expect pager.commit(head) fails io.Error { .. }
 }

@@ -1,9 +1,10 @@
 import random
 import system { FakeDisk }
+import ./forge { tiny }
 
 with Fs, Disk, FileInfo, FileControl = FakeDisk.new()
 
-const tiny = Sizes { leaf: 8, branch: 8, cache_pages: 5 }
+const tight_cache = Sizes { ..tiny, cache_pages: 5 }
 const whole = Run { start: 0, scale: 6, quantity: 0 }
 
 fn Tree.runs(edit self) -> List<Run> {
@@ -15,7 +16,9 @@ fn Tree.runs(edit self) -> List<Run> {
 // A tree, and the plain list that it should match.
 type Pair { tree: Tree, model: List<Run> }
 
-fn new_pair() -> Pair { Pair { tree: create("m", whole, tiny), model: [whole] } }
+fn new_pair() -> Pair {
+  Pair { tree: create("m", whole, tight_cache), model: [whole] }
+}
 
 fn Pair.replace(edit self, index: Int, count: Int, after: [Run]) {
   @tree.replace(@model[index..index + count], after)
@@ -46,7 +49,7 @@ fn Pair.reopened(take self) -> Pair {
   var closing = tree
   closing.commit("note")
   _ = take closing
-  opened = open_to_write("m", tiny)
+  opened = open_to_write("m", tight_cache)
   expect opened.note == "note".bytes
   Pair { tree: opened, model }
 }
@@ -87,7 +90,7 @@ test "a commit is made only if the tree or its note has changed" {
   expect pair.tree.commit_number() == 1
 
   pair.tree.commit("another")
-  expect pair.tree.commit_number() == 2 and open_to_read("m", tiny).note == "another".bytes
+  expect pair.tree.commit_number() == 2 and open_to_read("m", tight_cache).note == "another".bytes
 }
 
 test "a position past the last run is reported" {
