@@ -5,4 +5,4 @@ set -eu
 . "$(dirname "$0")/../test/timing"
 
 particles 1000000 > points
-compare --base-level 12 --max-level 16
+compare_fit_with_apply_and_adapt --base-level 12 --max-level 16

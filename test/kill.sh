@@ -27,59 +27,6 @@ verify() {
     }' "$1"
 }
 
-for folder in calm m; do
-  "$PROGRAM" init $folder --base-level 4 --max-level 10 --total 1000
-  printf 'add 300 300 90000\nadd 700 500 5000\n' | "$PROGRAM" apply $folder
-done
-
-"$PROGRAM" adapt calm --threshold 3 > /dev/null
-"$PROGRAM" export calm > expected
-
-for round in 1 2 3 4 5 6 7 8 9 10; do
-  "$PROGRAM" adapt m --threshold 3 --batch 1 > /dev/null &
-  writer=$!
-  sleep 0.02
-  "$PROGRAM" export m > during
-  kill -9 $writer 2> /dev/null || true  # It may have finished.
-  wait $writer 2> /dev/null || test $? = 137
-  "$PROGRAM" export m > after
-  verify during 96000
-  verify after 96000
-done
-
-"$PROGRAM" adapt m --threshold 3 > /dev/null
-"$PROGRAM" export m | cmp - expected
-
-# Prints the cells that are outside the rectangle 100,100,200,500.
-outside() {
-  awk -F, 'NR > 1 && ($1 + $3 <= 100 || $1 >= 300 || $2 + $3 <= 100 || $2 >= 600)' "$1" | sort
-}
-
-# One new spike is well inside it, one is by its edge, and one is outside.
-for folder in calm m; do
-  printf 'add 150 150 90000\nadd 290 300 90000\nadd 800 800 90000\n' | "$PROGRAM" apply $folder
-done
-
-"$PROGRAM" export m > before
-outside before > kept
-part='--threshold 1 --within 100,100,200,500'
-"$PROGRAM" adapt calm $part | grep -q '^splits for the size rule [1-9]'
-"$PROGRAM" export calm > expected
-
-for round in 1 2 3 4 5 6 7 8 9 10; do
-  "$PROGRAM" adapt m $part --batch 1 > /dev/null &
-  writer=$!
-  sleep 0.02
-  kill -9 $writer 2> /dev/null || true
-  wait $writer 2> /dev/null || test $? = 137
-  "$PROGRAM" export m > after
-  verify after 366000
-  test -z "$(outside after | comm -13 - kept)"
-done
-
-"$PROGRAM" adapt m $part > /dev/null
-"$PROGRAM" export m | cmp - expected
-
 # Checks that each cell holds the sum of the boxes in the file `field`.
 verify_sums() {
   awk -F '[ ,]' '
@@ -95,25 +42,65 @@ verify_sums() {
     }' field "$1"
 }
 
-printf 'box 101 203 300 100 2\nbox 350 250 1 500 9\n' > field
-"$PROGRAM" fit calm field --threshold 3 > /dev/null
-"$PROGRAM" export calm > expected
+# Prints the cells that are outside the rectangle 100,100,200,500.
+outside() {
+  awk -F, 'NR > 1 && ($1 + $3 <= 100 || $1 >= 300 || $2 + $3 <= 100 || $2 >= 600)' "$1" | sort
+}
 
-commits=$("$PROGRAM" status m | grep '^commits')
-for round in 1 2 3 4 5 6 7 8 9 10; do
-  "$PROGRAM" fit m field --threshold 3 --batch 1 > /dev/null &
-  writer=$!
-  while kill -0 $writer && "$PROGRAM" status m | grep -qx "$commits"; do :; done  # It's loading.
-  sleep 0.02
-  "$PROGRAM" export m > during
-  kill -9 $writer 2> /dev/null || true
-  wait $writer 2> /dev/null || test $? = 137
-  "$PROGRAM" export m > after
-  for exported in during after; do
-    verify $exported 64500
-    verify_sums $exported
+# Usage: kill_and_finish CHECK COMMAND ARGUMENT...
+# Runs the command on `calm`, and leaves what it printed in `report`. Then runs it on m, kills it ten
+# times, and lets it finish. CHECK is given each export from during a run or after a kill.
+kill_and_finish() {
+  check=$1 command=$2
+  shift 2
+  "$PROGRAM" $command calm "$@" > report
+  "$PROGRAM" export calm > expected
+
+  commits=$("$PROGRAM" status m | grep '^commits')
+  for round in 1 2 3 4 5 6 7 8 9 10; do
+    "$PROGRAM" $command m "$@" --batch 1 > /dev/null &
+    writer=$!
+
+    # Until the first commit, a fit's mesh still has its old quantities.
+    while kill -0 $writer && "$PROGRAM" status m | grep -qx "$commits"; do :; done
+    sleep 0.02
+    "$PROGRAM" export m > during
+    kill -9 $writer 2> /dev/null || true  # It may have finished.
+    wait $writer 2> /dev/null || test $? = 137
+    "$PROGRAM" export m > after
+    $check during
+    $check after
   done
+
+  "$PROGRAM" $command m "$@" > /dev/null
+  "$PROGRAM" export m | cmp - expected
+}
+
+for folder in calm m; do
+  "$PROGRAM" init $folder --base-level 4 --max-level 10 --total 1000
+  printf 'add 300 300 90000\nadd 700 500 5000\n' | "$PROGRAM" apply $folder
 done
 
-"$PROGRAM" fit m field --threshold 3 > /dev/null
-"$PROGRAM" export m | cmp - expected
+check_adapt() { verify "$1" 96000; }
+kill_and_finish check_adapt adapt --threshold 3
+
+# One new spike is well inside the rectangle, one is by its edge, and one is outside.
+for folder in calm m; do
+  printf 'add 150 150 90000\nadd 290 300 90000\nadd 800 800 90000\n' | "$PROGRAM" apply $folder
+done
+
+"$PROGRAM" export m > before
+outside before > kept
+check_part() {
+  verify "$1" 366000
+  test -z "$(outside "$1" | comm -13 - kept)"
+}
+kill_and_finish check_part adapt --threshold 1 --within 100,100,200,500
+grep -q '^splits for the size rule [1-9]' report
+
+printf 'box 101 203 300 100 2\nbox 350 250 1 500 9\n' > field
+check_fit() {
+  verify "$1" 64500
+  verify_sums "$1"
+}
+kill_and_finish check_fit fit field --threshold 3

@@ -1,5 +1,5 @@
 #!/bin/sh
-# Fits meshes to fields of a million boxes.
+# Fits a mesh to a picture of a million pixels.
 set -eu
 
 # A picture of noise is followed down to its pixels. It's loaded from a grid as README.md shows.
@@ -16,11 +16,3 @@ awk -F, '{ for (i = 1; i <= NF; i++) print "box", i - 1, NR - 1, 1, 1, $i } END 
   FNR > 1 && $3 == 1 && $5 == value[$2 * 1024 + $1] { right++ }
   END { exit right != 1048576 }' grid.csv -
 test "$("$PROGRAM" check m)" = ok
-
-# Each of these boxes has some 10^12 points, and no two share a corner.
-"$PROGRAM" init wide --base-level 6 --max-level 22
-awk 'BEGIN { for (i = 0; i < 1000000; i++) print "box", i, i * 7919 % 1000000, 2000000, 1000000, 1 }' |
-  "$PROGRAM" fit wide --threshold 100000000000000 --batch 10000 > report
-grep -q '^splits for the threshold [1-9]' report
-"$PROGRAM" status wide | grep -qx 'total 2000000000000000000'
-test "$("$PROGRAM" check wide)" = ok

@@ -6,8 +6,10 @@ measure() {
   test -n "$spent"
 }
 
-# Compares the two on the file `points`. The options are init's, and have to account for any larger box.
-compare() {
+# Loads the file `points` into one new mesh by fit, and into another by apply and then adapt. Fit has to
+# give the same mesh, in at most twice their time. The options are init's. Apply is given only the boxes
+# of 1 by 1, so --total has to account for any other.
+compare_fit_with_apply_and_adapt() {
   rm -rf fitted applied
   "$PROGRAM" init fitted "$@"
   cp -a fitted applied
