@@ -8,29 +8,19 @@
 // With a rectangle, a sharp cell is passed over if it's outside, or if its ripple would reach a
 // cell that is. No later step can free it: each cell on the way has a larger neighbor that stays,
 // and a smaller one that keeps it from merging.
-import sorted { SortedSet }
-import ./cell { Cell, join }
-import ./curve { Position }
-import ./guarantees { are_among }
+import ./cell { Cell }
 import ./mesh { Mesh, start_of }
 import ./rectangle { Rectangle, is_inside }
 import ./rules { Merge, Ripple, Split, Threshold }
-
-pub type Batch = Int where it >= 1
-
-pub data Tally {
-  threshold_splits: Int = 0,
-  size_rule_splits: Int = 0,
-  merges: Int = 0,
-  commits: Int = 0,
-}
+import ./steps { Batch, Tally, merge_next }
+import ./sweep { Sweep }
 
 pub type Adapter {
   pub readonly threshold: Threshold,
   pub readonly within: Rectangle?,
   ripple: Ripple?,
-  to_split: Sweep = Sweep {},
-  to_merge: Sweep = Sweep {},
+  to_split: Sweep = Sweep.new(),
+  to_merge: Sweep = Sweep.new(),
   pub readonly tally: Tally = Tally {},
 }
 
@@ -184,73 +174,4 @@ fn Adapter.merge_one(edit self, edit target: Mesh) -> Bool {
   has_merged = merge_next(edit target, edit @to_merge, @threshold, @within)
   @tally.merges += Int(has_merged)
   has_merged
-}
-
-// Returns false if no cells can be merged. The sweep looks at each four by way of the first.
-pub fn merge_next(
-  edit target: Mesh,
-  edit to_merge: Sweep,
-  threshold: Threshold,
-  within: Rectangle? = none,
-) -> Bool {
-  while to_merge.next(edit target) is some(first) {
-    if first.side >= target.summary.levels.base_side() { continue }
-    start = start_of(first)
-    if start != parent_start(first) { continue }
-
-    var parts = [first; 4]
-    for i in 1..4 {
-      invariant are_among(parts, target.known)
-
-      parts[i] = target.cell_on_curve(start + i * first.side * first.side)
-    }
-
-    whole = join(parts) else continue
-    if not parts.all(part => is_inside(part, within)) { continue }
-
-    around = target.neighbors(whole)
-    merge = Merge.of(parts, around, threshold) else continue
-    target.merge(merge)
-
-    to_merge.revisit(parent_start(whole))
-    for other in around { to_merge.revisit(parent_start(other)) }
-    return true
-  }
-
-  false
-}
-
-// Where the square that this cell is a quarter of starts.
-fn parent_start(cell: Cell) -> Position {
-  curve.position(cell.x - cell.x % (2 * cell.side), cell.y - cell.y % (2 * cell.side))
-}
-
-// One pass along the curve, which first goes back to any place that has changed behind it.
-pub type Sweep {
-  reached: Int = 0,
-  behind: SortedSet<Position> = SortedSet.new(),
-  max_behind: Size? = none,
-}
-
-// If there are more places to go back to than this, it forgets the last, and passes again from
-// there.
-pub fn Sweep.keeping(max_behind: Size) -> Sweep { Sweep { max_behind } }
-
-pub fn Sweep.next(edit self, edit target: Mesh) -> Cell? {
-  claim target.is_only_read_since(old target)
-  claim if succeeds and result is some(cell) { target.known.has(cell) }
-
-  if @behind.pop_first() is some(at) { return target.cell_on_curve(at) }
-  if @reached == target.summary.levels.curve_length() { return none }
-
-  cell = target.cell_on_curve(@reached)
-  @reached = start_of(cell) + cell.side * cell.side
-  cell
-}
-
-pub fn Sweep.revisit(edit self, at: Position) {
-  if at < @reached { _ = @behind.add(at) }
-  if @max_behind is some(most) and @behind.size() > most and @behind.pop_last() is some(last) {
-    @reached = last
-  }
 }

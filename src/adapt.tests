@@ -8,6 +8,7 @@ import ./mesh { Levels }
 import ./model as plain {
   Model, Square, Window, covers_once, is_gentle, keeps_outside, random_point, random_window,
 }
+import ./curve
 
 with Fs, Disk, FileInfo, FileControl = FakeDisk.new()
 

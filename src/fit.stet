@@ -3,10 +3,11 @@
 //
 // Each step is chosen by the field and the cells alone, and no ripple outlasts a split. So the
 // result doesn't depend on where the commits fall, or on a kill.
-import ./adapt { Batch, Sweep, Tally, merge_next }
 import ./field { Field }
 import ./mesh { Mesh, start_of }
 import ./rules { Ripple, Split, Threshold, is_sharp }
+import ./steps { Batch, Tally, merge_next }
+import ./sweep { Sweep }
 
 pub type Fitter {
   pub readonly field: Field,
@@ -16,8 +17,11 @@ pub type Fitter {
   pub readonly tally: Tally,
 }
 
-// Loads the field into the cells that the mesh has, and commits that. `max_behind` limits
-// the memory that's used, and doesn't change the result.
+// Loads the field into the cells that the mesh has, and commits that.
+//
+// `max_behind` limits the sweeps' memory, and doesn't change the result. A split by a field can
+// uncover detail beside cells that the sweep has passed, so along one long edge the places to go
+// back to grow with the mesh. Adapt's even splits uncover nothing, and it does without a limit.
 pub fn Fitter.start(
   edit target: Mesh,
   take field: Field,

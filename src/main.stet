@@ -3,7 +3,7 @@ import cli
 import file_details
 import io
 import system
-import ./adapt { Adapter, Batch, Tally }
+import ./adapt { Adapter }
 import ./audit
 import ./cell { Level, Quantity }
 import ./changes
@@ -15,6 +15,7 @@ import ./mesh { Levels }
 import ./pager
 import ./rectangle { Rectangle }
 import ./rules { Threshold }
+import ./steps { Batch, Tally }
 import ./tree { Sizes }
 
 // Keeps a mesh of nested squares in a folder, and refines it where its values change sharply.

@@ -1,0 +1,57 @@
+// What adapt and fit have in common. A step is one split or one merge. Each command has its own way
+// to split, but they merge, commit and count their steps alike.
+import ./cell { Cell, join }
+import ./curve { Position }
+import ./guarantees { are_among }
+import ./mesh { Mesh, start_of }
+import ./rectangle { Rectangle, is_inside }
+import ./rules { Merge, Threshold }
+import ./sweep { Sweep }
+
+pub type Batch = Int where it >= 1
+
+pub data Tally {
+  threshold_splits: Int = 0,
+  size_rule_splits: Int = 0,
+  merges: Int = 0,
+  commits: Int = 0,
+}
+
+// Returns false if no cells can be merged. The sweep looks at each four by way of the first.
+pub fn merge_next(
+  edit target: Mesh,
+  edit to_merge: Sweep,
+  threshold: Threshold,
+  within: Rectangle? = none,
+) -> Bool {
+  while to_merge.next(edit target) is some(first) {
+    if first.side >= target.summary.levels.base_side() { continue }
+    start = start_of(first)
+    if start != parent_start(first) { continue }
+
+    var parts = [first; 4]
+    for i in 1..4 {
+      invariant are_among(parts, target.known)
+
+      parts[i] = target.cell_on_curve(start + i * first.side * first.side)
+    }
+
+    whole = join(parts) else continue
+    if not parts.all(part => is_inside(part, within)) { continue }
+
+    around = target.neighbors(whole)
+    merge = Merge.of(parts, around, threshold) else continue
+    target.merge(merge)
+
+    to_merge.revisit(parent_start(whole))
+    for other in around { to_merge.revisit(parent_start(other)) }
+    return true
+  }
+
+  false
+}
+
+// Where the square that this cell is a quarter of starts.
+fn parent_start(cell: Cell) -> Position {
+  curve.position(cell.x - cell.x % (2 * cell.side), cell.y - cell.y % (2 * cell.side))
+}
