@@ -12,7 +12,7 @@ import ./cell { Cell }
 import ./mesh { Mesh, start_of }
 import ./rectangle { Rectangle, is_inside }
 import ./rules { Merge, Ripple, Split, Threshold }
-import ./steps { Batch, Tally, merge_next }
+import ./steps { Batch, Step, Tally, merge_one }
 import ./sweep { Sweep }
 
 pub type Adapter {
@@ -79,26 +79,28 @@ pub fn Adapter.commit_batch(edit self, edit target: Mesh, batch: Batch) -> Bool 
     @tally.commits - old @tally.commits == target.commit_number() - old target.commit_number()
   }
 
-  earlier_commits = target.commit_number()
-  var steps = 0
-  while steps < batch and (@split_one(edit target) or @merge_one(edit target)) { steps += 1 }
+  done = steps.commit_batch(edit target, batch, (edit changing, edit ripple_start) => {
+    step =
+      @split_one(edit changing) else merge_one(edit changing, edit @to_merge, @threshold, @within)
+    ripple_start = @ripple.map(ripple => start_of(ripple.waiting[0]))
+    step
+  })
 
-  target.commit(ripple_start: @ripple.map(ripple => start_of(ripple.waiting[0])))
-  @tally.commits += target.commit_number() - earlier_commits
-  steps == batch
+  @tally.add(done)
+  done.step_count() == batch
 }
 
-// Returns false if no cell needs to be split.
-fn Adapter.split_one(edit self, edit target: Mesh) -> Bool {
+// Returns none if no cell needs to be split.
+fn Adapter.split_one(edit self, edit target: Mesh) -> Step? {
   proved require @fits(target)
-  claim if succeeds { @fits(target) and (result or @ripple is none) }
+  claim if succeeds { @fits(target) and (result is not none or @ripple is none) }
   claim @threshold == old @threshold, @within == old @within
   claim target.summary.total == old target.summary.total
   claim before Mesh.split(_, split) { split.reason.threshold == old @threshold }
   claim before Mesh.split(_, split) { uses_no_field(split) }
   claim before Mesh.split(_, split) { splits_inside(split, old @within) }
 
-  var ripple = @ripple.take() else @next_ripple(edit target) else return false
+  var ripple = @ripple.take() else try @next_ripple(edit target)
   loop {
     invariant is_needed(ripple, target, @threshold, @within)
 
@@ -115,15 +117,11 @@ fn Adapter.split_one(edit self, edit target: Mesh) -> Bool {
       if other.side < split.whole.side { @to_split.revisit(start_of(other)) }
     }
 
-    if ripple.waiting.is_empty() {
-      @tally.threshold_splits += 1
-    } else {
-      @tally.size_rule_splits += 1
-      proof rules.ripple_outlasts_split(split, ripple, known_before, target.known)
-      @ripple = ripple
-    }
+    if ripple.waiting.is_empty() { return :threshold_split }
 
-    return true
+    proof rules.ripple_outlasts_split(split, ripple, known_before, target.known)
+    @ripple = ripple
+    return :size_rule_split
   }
 }
 
@@ -168,10 +166,4 @@ fn stays_inside(edit target: Mesh, first: Cell, rectangle: Rectangle) -> Bool {
   }
 
   true
-}
-
-fn Adapter.merge_one(edit self, edit target: Mesh) -> Bool {
-  has_merged = merge_next(edit target, edit @to_merge, @threshold, @within)
-  @tally.merges += Int(has_merged)
-  has_merged
 }

@@ -6,7 +6,7 @@
 import ./field { Field }
 import ./mesh { Mesh, start_of }
 import ./rules { Ripple, Split, Threshold, is_sharp }
-import ./steps { Batch, Tally, merge_next }
+import ./steps { Batch, Step, Tally, merge_one }
 import ./sweep { Sweep }
 
 pub type Fitter {
@@ -97,22 +97,22 @@ pub fn Fitter.commit_batch(edit self, edit target: Mesh, batch: Batch) -> Bool {
   claim before Mesh.merge(_, merge) { merge.threshold == old @threshold }
   claim never uses Mesh.set_quantity
 
-  earlier_commits = target.commit_number()
-  var steps = 0
-  while steps < batch and (@split_one(edit target) or @merge_one(edit target)) { steps += 1 }
+  // Quarters that may merge don't differ sharply, so a merged cell is never uneven.
+  done = steps.commit_batch(edit target, batch, (edit changing, edit _ripple_start) => {
+    @split_one(edit changing) else merge_one(edit changing, edit @to_merge, @threshold)
+  })
 
-  target.commit()
-  @tally.commits += target.commit_number() - earlier_commits
-  steps == batch
+  @tally.add(done)
+  done.step_count() == batch
 }
 
-// Returns false if no cell needs to be split.
-fn Fitter.split_one(edit self, edit target: Mesh) -> Bool {
+// Returns none if no cell needs to be split.
+fn Fitter.split_one(edit self, edit target: Mesh) -> Step? {
   claim identical(@field, old @field), @threshold == old @threshold
   claim target.summary.total == old target.summary.total
   claim before Mesh.split(_, split) { follows(split, old @field, old @threshold) }
 
-  var ripple = @next_ripple(edit target) else return false
+  var ripple = try @next_ripple(edit target)
   loop {
     invariant is_judged_by(ripple, @field, @threshold) and ripple.is_required_by(target.known)
 
@@ -126,15 +126,11 @@ fn Fitter.split_one(edit self, edit target: Mesh) -> Bool {
       if is_sharp(other, split.parts, @threshold) { @to_split.revisit(start_of(other)) }
     }
 
-    // The rest of the ripple is dropped, and the cell that began it is judged afresh.
-    if ripple.waiting.first() is some(first) {
-      @tally.size_rule_splits += 1
-      @to_split.revisit(start_of(first))
-    } else {
-      @tally.threshold_splits += 1
-    }
+    if ripple.waiting.is_empty() { return :threshold_split }
 
-    return true
+    // The rest of the ripple is dropped, and the cell that began it is judged afresh.
+    @to_split.revisit(start_of(ripple.waiting[0]))
+    return :size_rule_split
   }
 }
 
@@ -153,11 +149,4 @@ fn Fitter.next_ripple(edit self, edit target: Mesh) -> Ripple? {
   }
 
   none
-}
-
-// Quarters that may merge don't differ sharply, so the merged cell isn't uneven.
-fn Fitter.merge_one(edit self, edit target: Mesh) -> Bool {
-  has_merged = merge_next(edit target, edit @to_merge, @threshold)
-  @tally.merges += Int(has_merged)
-  has_merged
 }
