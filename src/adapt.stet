@@ -34,7 +34,7 @@ spec fn is_needed(ripple: Ripple, target: Mesh, threshold: Threshold, within: Re
   ripple.threshold == threshold
     and ripple.uneven_parts is none
     and ripple.is_required_by(target.known)
-    and is_inside(ripple.waiting[0], within)
+    and is_inside(ripple.first_cell(), within)
 }
 
 // The split is for the sake of a sharp cell, and shares evenly.
@@ -44,7 +44,7 @@ pub spec fn uses_no_field(split: Split) -> Bool {
 
 // Both the cell that's split and the sharp one that it's split for are inside.
 pub spec fn splits_inside(split: Split, within: Rectangle?) -> Bool {
-  is_inside(split.whole, within) and is_inside(split.reason.waiting[0], within)
+  is_inside(split.whole, within) and is_inside(split.reason.first_cell(), within)
 }
 
 pub spec fn merges_inside(merge: Merge, within: Rectangle?) -> Bool {
@@ -82,7 +82,7 @@ pub fn Adapter.commit_batch(edit self, edit target: Mesh, batch: Batch) -> Bool 
   done = steps.commit_batch(edit target, batch, (edit changing, edit ripple_start) => {
     step =
       @split_one(edit changing) else merge_one(edit changing, edit @to_merge, @threshold, @within)
-    ripple_start = @ripple.map(ripple => start_of(ripple.waiting[0]))
+    ripple_start = @ripple.map(ripple => start_of(ripple.first_cell()))
     step
   })
 
@@ -104,7 +104,7 @@ fn Adapter.split_one(edit self, edit target: Mesh) -> Step? {
   loop {
     invariant is_needed(ripple, target, @threshold, @within)
 
-    around = target.neighbors(ripple.waiting[ripple.waiting.size - 1])
+    around = target.neighbors(ripple.cell_in_hand())
     split = ripple.advance(around) else continue
     if not is_inside(split.whole, @within) { panic("the ripple was found to stay inside") }
 
@@ -117,7 +117,7 @@ fn Adapter.split_one(edit self, edit target: Mesh) -> Step? {
       if other.side < split.whole.side { @to_split.revisit(start_of(other)) }
     }
 
-    if ripple.waiting.is_empty() { return :threshold_split }
+    if ripple.is_finished() { return :threshold_split }
 
     proof rules.ripple_outlasts_split(split, ripple, known_before, target.known)
     @ripple = ripple

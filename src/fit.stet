@@ -36,13 +36,16 @@ pub fn Fitter.start(
   claim never uses Mesh.split
   claim never uses Mesh.merge
   claim before Mesh.set_quantity(_, cell, quantity) { quantity == (old field).sum_over(cell) }
-  claim before Mesh.commit(_, _) { last load returned true }
+  claim before Mesh.commit(_, _) { last load returned :complete }
 
   earlier_commits = target.commit_number()
 
-  // One pass lowers every cell that holds too much, and then there's room to raise the rest.
-  if not load(edit target, field) and not load(edit target, field) {
-    panic("the field's total fits in a mesh")
+  // The first pass lowers every cell that holds too much. If that came too late to raise some of
+  // the others, there's room for them in a second.
+  first_pass = load(edit target, field)
+  if first_pass is :left_some_out {
+    second_pass = load(edit target, field)
+    if second_pass is :left_some_out { panic("the field's total fits in a mesh") }
   }
 
   target.commit()
@@ -55,17 +58,19 @@ pub fn Fitter.start(
   }
 }
 
-// Sets each cell to the field's sum. Returns false if it left any out because, with the old
-// quantities that were still in other cells, the total wouldn't have fit.
-fn load(edit target: Mesh, field: Field) -> Bool {
+type Pass = complete | left_some_out
+
+// Sets each cell to the field's sum. It leaves one out if, with the old quantities that are still
+// in other cells, the total wouldn't fit.
+fn load(edit target: Mesh, field: Field) -> Pass {
   claim before Mesh.set_quantity(_, cell, quantity) { quantity == field.sum_over(cell) }
 
-  var at = 0, is_whole = true
+  var at = 0, pass = Pass.complete
   while at < target.summary.levels.curve_length() {
     cell = target.cell_on_curve(at)
     sum = field.sum_over(cell)
     if sum - cell.quantity > Int.max_value() - target.summary.total {
-      is_whole = false
+      pass = :left_some_out
     } else if sum != cell.quantity {
       target.set_quantity(cell, sum)
     }
@@ -73,7 +78,7 @@ fn load(edit target: Mesh, field: Field) -> Bool {
     at += cell.side * cell.side
   }
 
-  is_whole
+  pass
 }
 
 spec fn follows(split: Split, field: Field, threshold: Threshold) -> Bool {
@@ -83,7 +88,7 @@ spec fn follows(split: Split, field: Field, threshold: Threshold) -> Bool {
 spec fn is_judged_by(ripple: Ripple, field: Field, threshold: Threshold) -> Bool {
   ripple.threshold == threshold
     and if ripple.uneven_parts is some(parts) {
-      parts == field.quarters(ripple.waiting[0])
+      parts == field.quarters(ripple.first_cell())
     } else {
       true
     }
@@ -117,7 +122,7 @@ fn Fitter.split_one(edit self, edit target: Mesh) -> Step? {
     invariant is_judged_by(ripple, @field, @threshold) and ripple.is_required_by(target.known)
 
     // In this order, the ripple spreads to the first larger cell on the curve.
-    around = target.neighbors(ripple.waiting[ripple.waiting.size - 1]).sorted_by(start_of)
+    around = target.neighbors(ripple.cell_in_hand()).sorted_by(start_of)
     split = ripple.advance(around, @field) else continue
     target.split(split)
 
@@ -126,10 +131,10 @@ fn Fitter.split_one(edit self, edit target: Mesh) -> Step? {
       if is_sharp(other, split.parts, @threshold) { @to_split.revisit(start_of(other)) }
     }
 
-    if ripple.waiting.is_empty() { return :threshold_split }
+    if ripple.is_finished() { return :threshold_split }
 
     // The rest of the ripple is dropped, and the cell that began it is judged afresh.
-    @to_split.revisit(start_of(ripple.waiting[0]))
+    @to_split.revisit(start_of(ripple.first_cell()))
     return :size_rule_split
   }
 }

@@ -113,9 +113,27 @@ pub type Ripple {
     every i in 0..j { @waiting[i].side < @waiting[j].side }
   }
 
+pub fn Ripple.is_finished(self) -> Bool { @waiting.is_empty() }
+
+// The sharp or uneven cell that began the ripple. It's the last to be split.
+pub fn Ripple.first_cell(self) -> Cell {
+  require not @is_finished()
+  claim result == @waiting.first()
+
+  @waiting[0]
+}
+
+// The cell that the ripple has reached. It's split next, unless it touches a larger one.
+pub fn Ripple.cell_in_hand(self) -> Cell {
+  require not @is_finished()
+  claim result == @waiting.last()
+
+  @waiting[@waiting.size - 1]
+}
+
 // The threshold and the size rule require these splits in any mesh that has these cells.
 pub spec fn Ripple.is_required_by(self, cells: [Cell]) -> Bool {
-  not @waiting.is_empty() and are_among(@waiting, cells) and @has_cause_among(@waiting[0], cells)
+  not @is_finished() and are_among(@waiting, cells) and @has_cause_among(@first_cell(), cells)
 }
 
 spec fn Ripple.has_cause_among(self, first: Cell, cells: [Cell]) -> Bool {
@@ -139,7 +157,7 @@ pub fn Ripple.start(cell: Cell, around: [Cell], threshold: Threshold) -> Ripple?
 }
 
 // Returns none unless the field's sums over two of the cell's quarters differ by more than the
-// threshold.
+// threshold. The cell has to hold the field's sum over its square, as all do once it's loaded.
 pub fn Ripple.start_if_uneven(cell: Cell, field: Field, threshold: Threshold) -> Ripple? {
   require cell.side > 1
   claim if field.quarters(cell) returns sums {
@@ -152,7 +170,8 @@ pub fn Ripple.start_if_uneven(cell: Cell, field: Field, threshold: Threshold) ->
       and ripple.uneven_parts == field.quarters(cell)
   }
 
-  // No quarter holds more than the cell, or less than 0, so these sums needn't be worked out.
+  // Since the cell holds the field's sum, each quarter's is between 0 and that. So no two can
+  // differ by more, and they needn't be worked out.
   if cell.quantity <= threshold { return none }
 
   parts = field.quarters(cell)
@@ -178,11 +197,11 @@ pub type Split {
   // The threshold or the size rule requires it.
   claim @reason.waiting.last() == @whole
 
-// Takes the cells around the last one that's waiting. If any are larger, the ripple spreads to the
-// first of those. Otherwise the cell's turn has come, and this returns its split, which shares
-// evenly unless there's a field.
+// Takes the cells around the one in hand. If any are larger, the ripple spreads to the first of
+// those. Otherwise the cell's turn has come, and this returns its split, which shares evenly unless
+// there's a field.
 pub fn Ripple.advance(edit self, around: [Cell], field: read Field? = none) -> Split? {
-  require not @waiting.is_empty()
+  require not @is_finished()
   claim @threshold == old @threshold, @uneven_parts == old @uneven_parts
   claim if result is some(split) {
     split.parts
@@ -195,10 +214,10 @@ pub fn Ripple.advance(edit self, around: [Cell], field: read Field? = none) -> S
       and identical(split.reason, old self)
     none => @waiting.size == old @waiting.size + 1
       and (old @waiting).is_prefix_of(@waiting)
-      and around.has(@waiting[@waiting.size - 1])
+      and around.has(@cell_in_hand())
   }
 
-  whole = @waiting[@waiting.size - 1]
+  whole = @cell_in_hand()
   if around.first_where(other => other.touches(whole) and other.side > whole.side) is some(larger) {
     @waiting.push(larger)
     return none
@@ -219,12 +238,12 @@ pub fn Ripple.advance(edit self, around: [Cell], field: read Field? = none) -> S
 pub proof fn ripple_outlasts_split(split: Split, rest: Ripple, before: [Cell], after: [Cell]) {
   require split.reason.is_required_by(before), rest.threshold == split.reason.threshold
   require split.reason.uneven_parts is none, rest.uneven_parts is none
-  require not rest.waiting.is_empty(), split.reason.waiting == rest.waiting + [split.whole]
+  require not rest.is_finished(), split.reason.waiting == rest.waiting + [split.whole]
   require split.parts == split.whole.quarters(), are_among(split.parts, after)
   require every cell in before { cell == split.whole or after.has(cell) }
   claim rest.is_required_by(after)
 
-  first = rest.waiting[0]
+  first = rest.first_cell()
   prove every i, cell in rest.waiting {
     split.reason.waiting[i] == cell and cell.side < split.whole.side
   }

@@ -30,7 +30,7 @@ test "a ripple splits the larger neighbor first" {
   expect ripple.advance([square(0, 2, 2, 500), larger]) is none
   expect ripple.advance([sharp]) is some(first) and first.whole == larger
   expect ripple.advance([square(4, 4, 2, 0)]) is some(second) and second.whole == sharp
-  expect ripple.waiting.is_empty()
+  expect ripple.is_finished()
 }
 
 fn merges(quantities: [Int; 4], neighbor: Cell) -> Bool {
