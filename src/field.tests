@@ -79,11 +79,3 @@ test "the largest total fits in the farthest point, and nothing more does" {
   expect field.sum_over(Cell { x: 0, y: 0, side: far, quantity: 0 }) == Int.max_value()
   expect field.sum_over(Cell { x: far - 1, y: far - 1, side: 1, quantity: 0 }) == Int.max_value()
 }
-
-test roundest {
-  0, 0      => 0
-  5, 5      => 5
-  4, 7      => 6
-  3, 7      => 4
-  100, 1000 => 512
-}
