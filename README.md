@@ -78,20 +78,20 @@ This is for a grid of up to 1024 by 1024:
 **Detail that leaves a calm cell's quarters even goes unseen.** A fine checkerboard, or the same spike
 in each quarter, counts in the cell's quantity but doesn't split it. A higher base level looks closer.
 
-The field is held in memory, and the mesh isn't. A box of 1 by 1 is a **point**, and costs about 50
+The field is held in memory, and the mesh isn't. A box of 1 by 1 is a **dot**, and costs about 50
 bytes, or up to 120 among many larger boxes. Any other box costs up to about 400 bytes, and about 120
 in a grid, where boxes share their corners. Each of these fields has a million boxes:
 
 | Field | Mesh | Time | Memory |
 |-|-|-|-|
 | Pixels of noise | Split down to every pixel, in 5,500 commits | 5 s, or 3 s with a larger `--batch` | 55 MB |
-| Scattered points | 17 million cells | 30 to 35 s, as for `apply` and then `adapt` | 55 MB |
+| Scattered dots | 17 million cells | 30 to 35 s, as for `apply` and then `adapt` | 55 MB |
 | Larger boxes, scattered | A million cells | 4 to 6 s | 400 MB |
 | Larger boxes, scattered | 17 million cells | 2 to 8 minutes | 400 MB |
 
 **A field is still slow if it has very many scattered boxes that are larger than 1 by 1, and the mesh
 has millions of cells.** That goes for boxes of 3 by 3 as much as for huge ones, since the time for each
-cell grows with the square root of their number. Give small boxes as their points instead.
+cell grows with the square root of their number. Give small boxes as dots instead.
 
 ### Feeding `apply` and `fit` safely
 
@@ -229,8 +229,8 @@ Only tested:
   same steps as none.
 - A field's sum over a square is right. It's compared with a plain sum over the boxes, down to level
   31 and up to the largest total.
-- `fit` takes at most twice the time of `apply` and `adapt` over points that are scattered in several
-  ways, and gives the same mesh. slow/points.sh, which the gate doesn't run, tries a million.
+- `fit` takes at most twice the time of `apply` and `adapt` over dots that are scattered in several
+  ways, and gives the same mesh. slow/dots.sh, which the gate doesn't run, tries a million.
 - `fit` parses its lines correctly, takes just the steps above in their order, and gives the same mesh
   however often it's stopped. Each commit is compared with a slow model, at level 4 for random fields
   and at level 31 for a spike. Afterward, neither the same `fit` nor `adapt` changes anything.

@@ -1,12 +1,12 @@
 // A field that's a sum of boxes, and its sum over any cell's square.
 //
-// The field is kept in two parts, and each sum adds up both. A box of 1 by 1 is kept as a point,
-// and any other as its four corners. Points are far quicker, since none of them has to be looked at
-// by itself.
+// The field is kept in two parts, and each sum adds up both. A box of 1 by 1 is kept as a dot, and
+// any other as its four corners. Dots are far quicker, since none of them has to be looked at by
+// itself.
 import ./cell { Cell, Quantity, are_quarters, join }
 import ./corners { Corner, Corners, Edge }
 import ./curve { Position }
-import ./points { Points }
+import ./dots { Dots }
 
 // It has `density` at each point from `left` up to `right`, and from `top` up to `bottom`.
 pub data Box { left: Edge, top: Edge, right: Edge, bottom: Edge, density: Quantity }
@@ -15,7 +15,7 @@ pub data Box { left: Edge, top: Edge, right: Edge, bottom: Edge, density: Quanti
 // The boxes that have been added so far.
 pub type Boxes {
   corners: Map<(u32, u32), Int> = Map(),
-  points: Map<Position, Quantity> = Map(),
+  dots: Map<Position, Quantity> = Map(),
   pub readonly total: Quantity = 0,
 }
 
@@ -33,7 +33,7 @@ pub fn Boxes.add(edit self, box: Box) -> Bool {
 
   @total = Int(total)
   if area == 1 {
-    @points.get_or_insert(curve.position(box.left, box.top), 0) += box.density
+    @dots.get_or_insert(curve.position(box.left, box.top), 0) += box.density
   } else {
     for corner in box.corners() {
       @corners.get_or_insert((corner.x, corner.y), 0) += corner.density
@@ -64,19 +64,16 @@ pub proof fn corners_make_the_box(box: Box, x: Edge, y: Edge) {
     == box.density * width * height
 }
 
-pub type Field { corners: Corners, points: Points }
+pub type Field { corners: Corners, dots: Dots }
 
 pub fn Field.new(take boxes: Boxes) -> Field {
-  // The points count too, or a picture's few wider boxes would get too coarse a grid.
-  mark_count = (boxes.corners.size + boxes.points.size).isqrt() + 1
-  Field {
-    points: Points.new(take boxes.points),
-    corners: Corners.new(take boxes.corners, mark_count),
-  }
+  // The dots count too, or a picture's few wider boxes would get too coarse a grid.
+  mark_count = (boxes.corners.size + boxes.dots.size).isqrt() + 1
+  Field { dots: Dots.new(take boxes.dots), corners: Corners.new(take boxes.corners, mark_count) }
 }
 
 pub fn Field.sum_over(self, square: Cell) -> Int {
-  @corners.sum_over(square) + @points.sum_over(square)
+  @corners.sum_over(square) + @dots.sum_over(square)
 }
 
 // Splits a cell that holds the field's sum, and gives each quarter its own.
@@ -90,7 +87,7 @@ pub fn Field.quarters(self, whole: Cell) -> [Cell; 4] {
   from_corners = @corners.sums_over_quarters(whole)
   var parts = whole.quarters()
   for i in 0..4 {
-    parts[i].quantity = from_corners[i] + @points.sum_over(parts[i])
+    parts[i].quantity = from_corners[i] + @dots.sum_over(parts[i])
   }
 
   if join(parts) != whole { panic("a cell holds the field's sum") }

@@ -45,7 +45,7 @@ test "a picture's pixels come back, wherever it is" {
   expect_sum(field, pixels, 0, 0, 1 << 31)
 }
 
-test "points add up with each other and with larger boxes, in every square of every size" (
+test "dots add up with each other and with larger boxes, in every square of every size" (
   seed: u64,
 ) {
   var rng = random.new(seed)
@@ -71,9 +71,9 @@ test "the largest total fits in the farthest point, and nothing more does" {
   var boxes = Boxes.new()
   expect not boxes.add(Box { left: 0, top: 0, right: far, bottom: far, density: 2 })
 
-  point = Box { left: far - 1, top: far - 1, right: far, bottom: far, density: Int.max_value() }
-  expect boxes.add(point) and boxes.add(Box { ..point, density: 0 })
-  expect not boxes.add(Box { ..point, density: 1 })
+  dot = Box { left: far - 1, top: far - 1, right: far, bottom: far, density: Int.max_value() }
+  expect boxes.add(dot) and boxes.add(Box { ..dot, density: 0 })
+  expect not boxes.add(Box { ..dot, density: 1 })
 
   field = Field.new(boxes)
   expect field.sum_over(Cell { x: 0, y: 0, side: far, quantity: 0 }) == Int.max_value()

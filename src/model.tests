@@ -184,7 +184,7 @@ pub fn field_sum(patches: [Patch], square: Square) -> Int {
   })
 }
 
-// It may be a point, a line or a large box, and holds at most `most` in all.
+// It may be a dot, a line or a large box, and holds at most `most` in all.
 pub fn random_patch(edit rng: random.Rng, area_width: Int, most: Int) -> Patch {
   (x, y) = random_point(edit rng, area_width)
   width = [1, area_width - x, 1 + rng.below(area_width - x)][rng.below(3)]

@@ -1,22 +1,22 @@
-// Amounts at single points, and their sum over any cell's square. A square is one stretch of the
-// curve, so that takes two searches, however the points lie.
+// Dots, which are boxes of 1 by 1, and their sum over any cell's square. A square is one stretch of
+// the curve, so that takes two searches, however the dots lie.
 import ./cell { Cell, Quantity }
 import ./curve { Position, starts_square }
 
 // `totals[i]` is the sum of the amounts at the first i positions, which are in order.
-pub type Points { positions: List<Position>, totals: List<Quantity> }
+pub type Dots { positions: List<Position>, totals: List<Quantity> }
 
 // The amounts have to add up to a Quantity.
-pub fn Points.new(take amounts: Map<Position, Quantity>) -> Points {
+pub fn Dots.new(take amounts: Map<Position, Quantity>) -> Dots {
   var entries = (take amounts).entry_list()
   entries.sort_by_int(entry => entry.key)
 
   var totals: List<Quantity> = [0]
   for i, entry in entries { totals.push(totals[i] + entry.value) }
-  Points { positions: entries.map(entry => entry.key), totals }
+  Dots { positions: entries.map(entry => entry.key), totals }
 }
 
-pub fn Points.sum_over(self, square: Cell) -> Int {
+pub fn Dots.sum_over(self, square: Cell) -> Int {
   require starts_square(curve.position(square.x, square.y), square.side.trailing_zeros())
 
   (start, area) = (curve.position(square.x, square.y), square.side * square.side)
