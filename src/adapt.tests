@@ -14,8 +14,7 @@ with Fs, Disk, FileInfo, FileControl = FakeDisk.new()
 
 fn set(x: Int, y: Int, quantity: Int) {
   var target = mesh.open_to_write("m", tiny)
-  var has_ended = false
-  changes.apply_line(edit target, "set {x} {y} {quantity}", edit has_ended)
+  changes.apply_line(edit target, "set {x} {y} {quantity}")
   target.commit()
 }
 

@@ -8,8 +8,8 @@ with Fs, Disk, FileInfo, FileControl = FakeDisk.new()
 
 // Commits one line, or returns why it was refused.
 fn try_line(line: Str) -> Problem? {
-  var target = mesh.open_to_write("m", tiny), has_ended = false
-  apply_line(edit target, line, edit has_ended) catch Problem(problem) { return problem }
+  var target = mesh.open_to_write("m", tiny)
+  apply_line(edit target, line) catch Problem(problem) { return problem }
   target.commit()
   none
 }

@@ -5,12 +5,13 @@ import io
 import system
 import ./adapt { Adapter }
 import ./audit
+import ./box_lines
 import ./cell { Level, Quantity }
 import ./changes
 import ./curve
 import ./export
-import ./field { Boxes, Field }
 import ./fit { Fitter }
+import ./input { Input }
 import ./mesh { Levels }
 import ./pager
 import ./rectangle { Rectangle }
@@ -71,10 +72,6 @@ table Failure | exit_code: u8 {
   file_error  | 4
 }
 
-// `is_cut` means that the input stops at this line, without the `end` that it needs.
-data BadLine { number: Int, problem: changes.Problem, is_cut: Bool }
-data NoEnd {}
-data NoField {}
 data RectangleOutside {}
 data WrongCommit { found: CommitNumber, expected: CommitNumber }
 
@@ -143,12 +140,12 @@ fn run(sizes: Sizes) -> u8 {
       )
       WrongCommit(wrong) =>
         report(:refused, "the mesh is at commit {wrong.found}, not {wrong.expected}")
-      BadLine(line) => {
-        message = "line {line.number}: {line.problem.message}"
+      input.BadLine(line) => {
+        message = "line {line.number}: {line.message}"
         report(:refused, if line.is_cut { "{message}; {no_end}" } else { message })
       }
-      NoEnd(_) => report(:refused, no_end)
-      NoField(_) => report(:refused, "the input has no box and no `end` line")
+      input.NoEnd(_) => report(:refused, no_end)
+      box_lines.NoField(_) => report(:refused, "the input has no box and no `end` line")
       RectangleOutside(_) => report(:refused, "some of the rectangle is outside the mesh")
       changes.Problem(problem) => report(:refused, problem.message)
       pager.Damaged(damage) => report(:damaged, "the mesh is damaged: {damage.what}")
@@ -199,9 +196,9 @@ fn perform(command: Command, sizes: Sizes) {
 
   match command {
     :init(folder, options) => init(folder.path(), options, sizes)
-    :apply(folder, input, options) => apply(folder.path(), input?.path(), options, sizes)
+    :apply(folder, file, options) => apply(folder.path(), file?.path(), options, sizes)
     :adapt(folder, options) => adapt_fully(folder.path(), options, sizes)
-    :fit(folder, input, options) => fit_fully(folder.path(), input?.path(), options, sizes)
+    :fit(folder, file, options) => fit_fully(folder.path(), file?.path(), options, sizes)
     :cell(folder, x, y) => print_cell(folder.path(), x, y, sizes)
     :export(folder, options) => print_cells(folder.path(), options.format, sizes)
     :status(folder) => print_status(folder.path(), sizes)
@@ -214,63 +211,46 @@ fn init(folder: Path, options: Init, sizes: Sizes) {
   mesh.create(folder, levels, options.total, sizes)
 }
 
-fn apply(folder: Path, input: Path?, options: Apply, sizes: Sizes) {
-  // A refused line is never followed by a commit.
-  claim before mesh.Mesh.commit(_, _) { changes.apply_line never failed }
-
-  // It commits only once all of the input has been read, and doesn't succeed without that.
-  claim before mesh.Mesh.commit(_, _) { last io.Reader.read_line returned none }
+fn apply(folder: Path, file: Path?, options: Apply, sizes: Sizes) {
+  // It commits only once all of the input has been read and no line refused, and doesn't succeed
+  // without that.
+  claim before mesh.Mesh.commit(_, _) { input.has_read_all() and changes.apply_line never failed }
   claim if succeeds { mesh.Mesh.commit returned _ }
 
   // If it's asked to, it commits only input that was whole enough to have its closing line.
-  claim before mesh.Mesh.commit(_, _) {
-    not options.require_end
-      or any changes.apply_line(_, line) returned _ { line.cut('#').0.trim() == "end".bytes }
-  }
+  claim before mesh.Mesh.commit(_, _) { not options.require_end or input.has_read_end() }
 
   // What it commits is built on the commit that was asked for. The mesh is opened only once, so
   // that's in the same turn.
-  claim before mesh.Mesh.commit(_, _) {
-    any mesh.open_to_write(_, _) returned opened {
-      options.if_commit is none or options.if_commit == opened.commit_number()
-    }
-  }
-
+  claim before mesh.Mesh.commit(_, _) { has_opened_at(options.if_commit) }
   claim mesh.open_to_write.calls.size <= 1
 
-  var lines = io.reader_or_stdin(input)
-  var target = mesh.open_to_write(folder, sizes)
-  check_commit(target, options.if_commit)
-  _ = read_lines(edit lines, options.require_end, (line, edit has_ended) => {
-    changes.apply_line(edit target, line, edit has_ended)
-  })
-
+  var (target, lines) = open_with_input(folder, file, options.if_commit, options.require_end, sizes)
+  changes.apply_all(edit target, edit lines)
   target.commit()
 }
 
-fn check_commit(target: mesh.Mesh, if_commit: CommitNumber?) {
+// The input is opened before the wait for a turn, and the commit is judged before any line is read.
+fn open_with_input(
+  folder: Path,
+  file: Path?,
+  if_commit: CommitNumber?,
+  require_end: Bool,
+  sizes: Sizes,
+) -> (mesh.Mesh, Input) {
+  lines = input.open(file, require_end)
+  target = mesh.open_to_write(folder, sizes)
   if if_commit is some(expected) and expected != target.commit_number() {
     fail WrongCommit { found: target.commit_number(), expected }
   }
+
+  (target, lines)
 }
 
-// Passes each line to `handle`, which sets its Bool once it has seen `end`. Returns that Bool.
-fn read_lines<E>(
-  edit lines: io.Reader,
-  require_end: Bool,
-  handle: fn([u8], edit Bool) fails changes.Problem | E,
-) -> Bool {
-  var number = 0, has_ended = false
-  while lines.read_line() is some(line) {
-    number += 1
-    handle(line, edit has_ended) catch changes.Problem(problem) {
-      is_cut = require_end and not has_ended and lines.fill(1) == 0
-      fail BadLine { number, problem, is_cut }
-    }
+spec fn has_opened_at(if_commit: CommitNumber?) -> Bool {
+  any mesh.open_to_write(_, _) returned opened {
+    if_commit is none or if_commit == opened.commit_number()
   }
-
-  if require_end and not has_ended { fail NoEnd {} }
-  has_ended
 }
 
 fn adapt_fully(folder: Path, options: Adapt, sizes: Sizes) {
@@ -299,49 +279,26 @@ fn adapt_fully(folder: Path, options: Adapt, sizes: Sizes) {
   print_tally(adapter.tally)
 }
 
-fn fit_fully(folder: Path, input: Path?, options: Fit, sizes: Sizes) {
+fn fit_fully(folder: Path, file: Path?, options: Fit, sizes: Sizes) {
   // It reads its input by the same rules as apply, before the first of its commits.
-  claim before mesh.Mesh.commit(_, _) { changes.add_box_line never failed }
-  claim before mesh.Mesh.commit(_, _) { last io.Reader.read_line returned none }
-  claim before mesh.Mesh.commit(_, _) {
-    not options.require_end
-      or any changes.add_box_line(_, _, line) returned _ { line.cut('#').0.trim() == "end".bytes }
-  }
-
-  claim before mesh.Mesh.commit(_, _) {
-    any mesh.open_to_write(_, _) returned opened {
-      options.if_commit is none or options.if_commit == opened.commit_number()
-    }
-  }
-
+  claim before mesh.Mesh.commit(_, _) { input.has_read_all() and box_lines.add_line never failed }
+  claim before mesh.Mesh.commit(_, _) { not options.require_end or input.has_read_end() }
+  claim before mesh.Mesh.commit(_, _) { has_opened_at(options.if_commit) }
   claim mesh.open_to_write.calls.size <= 1
 
   // Whatever the options, it commits only if it has accepted more than blank lines and comments.
-  claim before mesh.Mesh.commit(_, _) { has_read_a_field() }
+  claim before mesh.Mesh.commit(_, _) { input.has_read_content() }
 
   // Every step is decided by the threshold that was asked for, and no commit records a ripple.
   claim before mesh.Mesh.split(_, split) { split.reason.threshold == options.threshold }
   claim before mesh.Mesh.merge(_, merge) { merge.threshold == options.threshold }
   claim before mesh.Mesh.commit(_, ripple_start) { ripple_start is none }
 
-  var lines = io.reader_or_stdin(input)
-  var target = mesh.open_to_write(folder, sizes)
-  check_commit(target, options.if_commit)
-
-  var boxes = Boxes.new(), has_box = false
-  has_end = read_lines(edit lines, options.require_end, (line, edit has_ended) => {
-    if changes.add_box_line(edit boxes, target.width(), line, edit has_ended) { has_box = true }
-  })
-
-  if not has_box and not has_end { fail NoField {} }
-
-  var fitter = Fitter.start(edit target, Field.new(boxes), options.threshold)
+  var (target, lines) = open_with_input(folder, file, options.if_commit, options.require_end, sizes)
+  field = box_lines.read_field(edit lines, target.width())
+  var fitter = Fitter.start(edit target, field, options.threshold)
   while fitter.commit_batch(edit target, options.batch) {}
   print_tally(fitter.tally)
-}
-
-spec fn has_read_a_field() -> Bool {
-  any changes.add_box_line(_, _, line) returned _ { not line.cut('#').0.trim().is_empty() }
 }
 
 fn print_tally(tally: Tally) {

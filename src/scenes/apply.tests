@@ -19,11 +19,11 @@ test "apply sets, adds and moves" with scenarios {
 
 test "one bad line refuses the whole input" with scenarios {
   (line, problem) = each(
-    ("put 0 0 1", changes.Problem.malformed),
-    ("box 0 0 1 1 1", changes.Problem.malformed),
-    ("set 0 0", changes.Problem.malformed),
-    ("set 0 0 1.5", changes.Problem.malformed),
-    ("set 0 0 9223372036854775808", changes.Problem.malformed),
+    ("put 0 0 1", changes.Problem.not_a_change),
+    ("box 0 0 1 1 1", changes.Problem.not_a_change),
+    ("set 0 0", changes.Problem.not_a_change),
+    ("set 0 0 1.5", changes.Problem.not_a_change),
+    ("set 0 0 9223372036854775808", changes.Problem.not_a_change),
     ("set -1 0 1", changes.Problem.outside),
     ("move 0 0 0 4 1", changes.Problem.outside),
     ("set 0 0 -1", changes.Problem.negative),

@@ -1,6 +1,7 @@
 // Reading a field, and fitting a mesh to it.
 import server/scenarios { run_command, write_file }
-import ../changes
+import ../box_lines { Problem }
+import ../input { inner_cr }
 import ./samples { load_only }
 import ./tool {
   csv, csv_of_words, no_field, output, refusal, snapshot, tally, total_line, with_tool,
@@ -33,32 +34,32 @@ test "the old quantities don't count toward the field's total" with scenarios {
 }
 
 test "one bad line refuses the whole field" with scenarios {
-  (line, problem) = each(
-    ("set 0 0 1", changes.Problem.not_a_box),
-    ("BOX 0 0 1 1 1", changes.Problem.not_a_box),
-    ("box", changes.Problem.not_a_box),
-    ("box 0 0 1 1", changes.Problem.not_a_box),
-    ("box 0 0 1 1 1 1", changes.Problem.not_a_box),
-    ("box 0 0 1 1 1.5", changes.Problem.not_a_box),
-    ("box 0 0 1 1 9223372036854775808", changes.Problem.not_a_box),
-    ("box 0 0 0 1 1", changes.Problem.empty_box),
-    ("box 2 2 1 -1 0", changes.Problem.empty_box),
-    ("box 0 0 -9223372036854775808 1 1", changes.Problem.empty_box),
-    ("box -1 0 2 1 1", changes.Problem.box_outside),
-    ("box 0 -1 1 2 1", changes.Problem.box_outside),
-    ("box 1 0 4 1 0", changes.Problem.box_outside),
-    ("box 0 4 1 1 1", changes.Problem.box_outside),
-    ("box 9223372036854775807 0 9223372036854775807 1 1", changes.Problem.box_outside),
-    ("box 0 0 1 1 -1", changes.Problem.negative),
-    ("box 0 0 1 1 9223372036854775807", changes.Problem.too_much),
-    ("box 0 0 4 4 1152921504606846976", changes.Problem.too_much),
-    ("box 0 0 1 1 1\rbox 0 0 1 1 1", changes.Problem.inner_cr),
+  (line, message) = each(
+    ("set 0 0 1", Problem.not_a_box.message),
+    ("BOX 0 0 1 1 1", Problem.not_a_box.message),
+    ("box", Problem.not_a_box.message),
+    ("box 0 0 1 1", Problem.not_a_box.message),
+    ("box 0 0 1 1 1 1", Problem.not_a_box.message),
+    ("box 0 0 1 1 1.5", Problem.not_a_box.message),
+    ("box 0 0 1 1 9223372036854775808", Problem.not_a_box.message),
+    ("box 0 0 0 1 1", Problem.empty_box.message),
+    ("box 2 2 1 -1 0", Problem.empty_box.message),
+    ("box 0 0 -9223372036854775808 1 1", Problem.empty_box.message),
+    ("box -1 0 2 1 1", Problem.box_outside.message),
+    ("box 0 -1 1 2 1", Problem.box_outside.message),
+    ("box 1 0 4 1 0", Problem.box_outside.message),
+    ("box 0 4 1 1 1", Problem.box_outside.message),
+    ("box 9223372036854775807 0 9223372036854775807 1 1", Problem.box_outside.message),
+    ("box 0 0 1 1 -1", Problem.negative.message),
+    ("box 0 0 1 1 9223372036854775807", Problem.too_much.message),
+    ("box 0 0 4 4 1152921504606846976", Problem.too_much.message),
+    ("box 0 0 1 1 1\rbox 0 0 1 1 1", inner_cr),
   )
   with_tool(() => {
     _ = output("init m --base-level 1 --max-level 2 --total 40")
     before = snapshot()
     expect run_command("fit m --threshold 1", input: "box 3 3 1 1 1\n{line}\nnonsense\n")
-      == refusal("line 2: {problem.message}")
+      == refusal("line 2: {message}")
     expect snapshot() == before
   })
 }

@@ -1,6 +1,7 @@
 // The rules for the lines that apply and fit read: `end`, --require-end and line endings.
 import server/scenarios { CommandResult, run_command }
 import ../changes
+import ../input { after_end, inner_cr }
 import ./samples { lines_of_patches, load_only }
 import ./tool { copy_mesh, csv, no_end, output, refusal, snapshot, total_line, with_tool }
 
@@ -82,7 +83,7 @@ test "only blank lines and comments may follow end" with scenarios {
 
 test "a bad line keeps its number, and a missing end is added if it's the last" with scenarios {
   line = each("end 1", "ended", "END", "set 0 0")
-  bad_line = "line 1: {changes.Problem.malformed.message}"
+  bad_line = "line 1: {changes.Problem.not_a_change.message}"
   with_tool(() => {
     _ = output("init m --base-level 1 --max-level 3")
     expect run_command("apply m", input: line) == refusal(bad_line)
@@ -163,7 +164,7 @@ test "the options, end and line endings work together" with scenarios {
       == refusal("the mesh is at commit 2, not 1")
     expect run_command("apply m", input: "# note\rset 0 0 5\r") == cr_refusal(1)
     expect run_command("apply m", input: "add 0 4 1\nend\nadd 0 4 1\n")
-      == refusal("line 3: {changes.Problem.after_end.message}")
+      == refusal("line 3: {after_end}")
     expect output("apply m --if-commit 2", input: "add 4 4 5") == ""
     expect output("status m") == "width 8\nlevels 1 to 3\ncells 4\ntotal 12650\ncommits 3\n"
   })
@@ -176,10 +177,10 @@ test "fit takes end, --require-end and --if-commit as apply does" with scenarios
       ("--require-end", "", "{no_end}"),
       ("--require-end", "box 0 0 1 1 12", "{no_end}"),
       ("--require-end", "box 0 0 1", "line 1: expected `box X Y W H D`; {no_end}"),
-      ("", "end\nbox 0 0 1 1 1", "line 2: {changes.Problem.after_end.message}"),
+      ("", "end\nbox 0 0 1 1 1", "line 2: {after_end}"),
       ("--if-commit 2", "nonsense", "the mesh is at commit 1, not 2"),
       ("--if-commit 2", "", "the mesh is at commit 1, not 2"),
-      ("", "# note\rend", "line 1: {changes.Problem.inner_cr.message}"),
+      ("", "# note\rend", "line 1: {inner_cr}"),
     ] {
       expect run_command("{load_only} {options}", input: input) == refusal(message)
     }
