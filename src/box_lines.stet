@@ -1,7 +1,8 @@
 // The lines that fit reads: a field, with one box to a line.
-import ./cell { Quantity, Side, is_in_area }
+import ./cell { Side, is_in_area }
 import ./field { Box, Boxes, Field }
 import ./input { Input, Mistake }
+import ./rectangle { Rectangle }
 
 pub table Problem | message: Str {
   not_a_box       | "expected `box X Y W H D`"
@@ -53,12 +54,10 @@ fn box_of(x: Int, y: Int, w: Int, h: Int, density: Int, width: Side) -> Box {
   }
 
   if w < 1 or h < 1 { fail Problem.empty_box }
-  if not (0 <= x <= width - w and 0 <= y <= width - h) { fail Problem.box_outside }
-  Box {
-    left: x,
-    top: y,
-    right: x + w,
-    bottom: y + h,
-    density: Quantity.of(density) else fail Problem.negative,
+  if x < 0 or y < 0 or not Rectangle { x, y, width: w, height: h }.fits_in(width) {
+    fail Problem.box_outside
   }
+
+  if density < 0 { fail Problem.negative }
+  Box { left: x, top: y, right: x + w, bottom: y + h, density }
 }

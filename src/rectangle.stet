@@ -1,4 +1,4 @@
-// A part of the area, as the command line names it.
+// A part of the area, as `--within` or a box's line names it.
 import ./cell { Cell, Side, is_in_area }
 
 pub type Offset = Int where it >= 0
