@@ -64,7 +64,7 @@ pub fn open_to_read(path: Path, cache_pages: Int) -> (Pager, Head) {
 
   folder = open_folder(() => io.Folder.open_to_read(path))
   file = folder.open("mesh.pages")
-  if Disk.lock(file.handle, 0, 1, :shared) is :failed(reason) { fail file.error(reason) }
+  lock_as_reader(file)
   head = read_head(folder, file).head
   space = Space.new(0, Set())
   (Pager { folder, file, turn: none, cache_pages, last_commit: head.root.commit, space }, head)
@@ -84,29 +84,57 @@ pub fn open_to_write(path: Path, cache_pages: Int) -> (Pager, Head) {
   folder = open_folder(() => io.Folder.open_to_edit(path))
   turn = take_turn(folder)
   file = folder.open_to_write("mesh.pages", create: false)
-  SavedHead { head, page_count: counted } = read_head(folder, file)
+  saved = read_head(folder, file)
+  head = saved.head
 
-  // If the file was cut short, that's damage only where a page was in use.
-  page_count = min(counted, file.size() / page.size)
-  var space = find_space(file, head.root, page_count)
+  // 1. This reports a missing page, so it comes before anything is changed.
+  var space = find_space(file, saved)
 
-  // What an unfinished commit added goes first, since it may have filled the disk. And if its sync
-  // failed, the system may never save those blocks, even if they're written again.
-  if file.size() > counted * page.size { file.resize(counted * page.size) }
+  // 2. An unfinished commit may have filled the disk, and the next step needs room.
+  cut_off_unfinished_commit(file, saved)
 
-  // The last writer may have died before this head was durable. A power cut would then bring back
-  // the one before. So its pages are reused, or left out of the count, only after this save.
-  save_head(folder, SavedHead { head, page_count })
+  // 3. The last writer may have died before this head was durable. A power cut would then bring
+  // back the one before, whose pages look free now.
+  save_head(folder, SavedHead { head, page_count: space.page_count })
 
+  // 4. So only now may those be reused, or left out of the count.
   if has_no_readers(file) { space.note_no_readers() }
-  space.trim()
-  if space.page_count < page_count {
-    save_head(folder, SavedHead { head, page_count: space.page_count })
-    file.resize(space.page_count * page.size)
-  }
+  give_back_free_pages(folder, file, head, edit space)
 
   last_commit = head.root.commit
   (Pager { folder, file, turn, cache_pages, last_commit, next_stamp: first_stamp(), space }, head)
+}
+
+// No list of free pages is saved, since the branches, which are few, name every page that's in use.
+fn find_space(file: io.File, saved: SavedHead) -> Space {
+  // If the file was cut short, that's damage only where a page was in use.
+  page_count = min(saved.page_count, file.size() / page.size)
+
+  var in_use = Set<Number>(), pending: List<Link> = [saved.head.root]
+  while pending.pop() is some(link) {
+    if link.page >= page_count { fail Damaged { what: "page {link.page} is missing" } }
+    in_use.add(link.page)
+    if link.height > 0 and read_node(file, link) is :branch(links) { pending.extend(links) }
+  }
+
+  Space.new(page_count, in_use)
+}
+
+// Cuts off the pages that the head doesn't count. They can't just be reused: if their sync failed,
+// the system may never save those blocks, even if they're written again.
+fn cut_off_unfinished_commit(file: io.File, saved: SavedHead) {
+  counted_size = saved.page_count * page.size
+  if file.size() > counted_size { file.resize(counted_size) }
+}
+
+// Cuts off any free pages at the end of the file, once the head has stopped counting them.
+fn give_back_free_pages(folder: io.Folder, file: io.File, head: Head, edit space: Space) {
+  untrimmed_count = space.page_count
+  space.trim()
+  if space.page_count == untrimmed_count { return }
+
+  save_head(folder, SavedHead { head, page_count: space.page_count })
+  file.resize(space.page_count * page.size)
 }
 
 // Refuses a folder that's missing, or has no mesh.
@@ -209,24 +237,23 @@ fn Pager.write_out(edit self) {
   @unwritten.clear()
 }
 
+// The readers' lock is on the first byte of mesh.pages.
+const lock_offset = 0
+const lock_length = 1
+
+// The lock lasts until the file is closed.
+fn lock_as_reader(file: io.File) {
+  if Disk.lock(file.handle, lock_offset, lock_length, :shared) is :failed(reason) {
+    fail file.error(reason)
+  }
+}
+
 fn has_no_readers(file: io.File) -> Bool {
-  match Disk.is_locked(file.handle, 0, 1) {
+  match Disk.is_locked(file.handle, lock_offset, lock_length) {
     :unlocked => true
     :locked => false
     :failed(reason) => fail file.error(reason)
   }
-}
-
-// No list of free pages is saved, since the branches, which are few, name every page that's in use.
-fn find_space(file: io.File, root: Link, page_count: Number) -> Space {
-  var in_use = Set<Number>(), pending: List<Link> = [root]
-  while pending.pop() is some(link) {
-    if link.page >= page_count { fail Damaged { what: "page {link.page} is missing" } }
-    in_use.add(link.page)
-    if link.height > 0 and read_node(file, link) is :branch(links) { pending.extend(links) }
-  }
-
-  Space.new(page_count, in_use)
 }
 
 fn read_node(file: io.File, link: Link) -> Node {
