@@ -18,8 +18,7 @@ pub data RectangleOutside {}
 pub data WrongCommit { found: CommitNumber, expected: CommitNumber }
 
 pub fn perform(command: Command, sizes: Sizes) {
-  // The folder is opened just once. `open_or_create` counts as an `open_to_edit`.
-  claim io.Folder.open_to_edit.calls.size + io.Folder.open_to_read.calls.size <= 1
+  claim opens_one_folder()
 
   // A command that only reads never waits for a turn, opens nothing to write, and saves nothing.
   claim if command is :cell(_, _, _) | :export(_, _) | :status(_) | :check(_) {
@@ -41,6 +40,11 @@ pub fn perform(command: Command, sizes: Sizes) {
   }
 }
 
+// The folder is opened just once. `open_or_create` counts as an `open_to_edit`.
+spec fn opens_one_folder() -> Bool {
+  io.Folder.open_to_edit.calls.size + io.Folder.open_to_read.calls.size <= 1
+}
+
 fn init(folder: Path, options: Init, sizes: Sizes) {
   levels = Levels { base: options.base_level, max: options.max_level }
   mesh.create(folder, levels, options.total, sizes)
@@ -59,6 +63,7 @@ fn apply(folder: Path, file: Path?, options: Apply, sizes: Sizes) {
   // that's in the same turn.
   claim before mesh.Mesh.commit(_, _) { has_opened_at(options.if_commit) }
   claim mesh.open_to_write.calls.size <= 1
+  claim opens_one_folder()
 
   var (target, lines) = open_with_input(folder, file, options.if_commit, options.require_end, sizes)
   changes.apply_all(edit target, edit lines)
@@ -120,6 +125,7 @@ fn fit_fully(folder: Path, file: Path?, options: Fit, sizes: Sizes) {
   claim before mesh.Mesh.commit(_, _) { not options.require_end or input.has_read_end() }
   claim before mesh.Mesh.commit(_, _) { has_opened_at(options.if_commit) }
   claim mesh.open_to_write.calls.size <= 1
+  claim opens_one_folder()
 
   // Whatever the options, it commits only if it has accepted more than blank lines and comments.
   claim before mesh.Mesh.commit(_, _) { input.has_read_content() }
