@@ -41,6 +41,7 @@ pub proof fn four_quarters_are_valid(whole: Cell, levels: Levels) {
     whole.side == 2 * levels.base_side()
   claim is_valid(whole.quarters(), levels)
 
+  // The whole is the area, so its quarters cover that once.
   quarters_cover_the_whole(whole.quarters(), whole)
 }
 
@@ -70,6 +71,8 @@ pub proof fn no_neighbor_is_missed(
   // This is the point of the other cell that's nearest to the square.
   x = max(other.x, min(square.x, other.x + other.side - 1))
   y = max(other.y, min(square.y, other.y + other.side - 1))
+
+  // That cell covers it, so one of the others does.
   prove other.covers(x, y)
   prove times_covered(others, x, y) >= 1
 

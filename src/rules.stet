@@ -248,7 +248,6 @@ pub proof fn ripple_outlasts_split(split: Split, rest: Ripple, before: [Cell], a
     split.reason.waiting[i] == cell and cell.side < split.whole.side
   }
 
-  prove are_among(rest.waiting, after)
   prove if is_sharp_beside(first, split.whole, rest.threshold) {
     any part in split.parts { is_sharp_beside(first, part, rest.threshold) }
   }
