@@ -1,35 +1,120 @@
 # mesh
 
-A storage engine for a mesh of nested squares, each holding a whole-number quantity. It splits cells
-where neighbors differ sharply and merges calm areas, and cells that touch, even at a corner, never
-differ by more than one level. The mesh lives in a folder, and needn't fit in memory.
+`mesh` divides a square area into cells that are tiny where something changes quickly and large where
+it doesn't, and keeps them on disk. It's for people who study something like the air around an
+insect's wing. They need fine cells near the wing, but can't afford them everywhere.
 
-## Running it
+Each cell is a square that holds a whole-number **quantity** of 0 or more, such as an amount of air.
+Level 0 is the whole area, and each level halves the side. The mesh keeps to the **size rule**: cells
+that touch, even at a corner, never differ by more than one level. A mesh lives in a folder and needn't
+fit in memory. It stays valid if the program is killed, and can be exported at any time.
 
-    stet build -o mesh
+## An example
 
-    ./mesh init air --base-level 2 --max-level 6 --total 16000
-    echo 'add 20 20 5000' | ./mesh apply air
-    ./mesh adapt air --threshold 100
-    ./mesh adapt air --threshold 20 --within 16,16,24,8
-    echo 'box 10 20 30 4 50' | ./mesh fit air --threshold 100
-    ./mesh cell air 16 16
-    ./mesh export air > air.csv
-    ./mesh export air --format svg > air.svg
-    ./mesh status air
-    ./mesh check air
+Build the program with `stet build -o mesh`. Its main job is to fit a mesh to a **field**, which says
+how much there is at each point of the area. These commands make an area of 8 by 8 points, fit it to a
+field that has 60 at each of two points in its corner, and print the cells:
 
-`sh examples/wing.sh ./mesh` fits a mesh to the air around a wing, and draws it in wing.svg.
+    $ ./mesh init air --base-level 1 --max-level 3
+    $ echo 'box 0 0 2 1 60' | ./mesh fit air --threshold 100
+    splits for the threshold 3
+    splits for the size rule 1
+    merges 0
+    commits 2
+    $ ./mesh export air
+    x,y,side,level,quantity
+    0,0,1,3,60
+    1,0,1,3,60
+    0,1,1,3,0
+    1,1,1,3,0
+    2,0,1,3,0
+    3,0,1,3,0
+    2,1,1,3,0
+    3,1,1,3,0
+    0,2,2,2,0
+    2,2,2,2,0
+    4,0,2,2,0
+    6,0,2,2,0
+    4,2,2,2,0
+    6,2,2,2,0
+    0,4,4,1,0
+    4,4,4,1,0
+
+The mesh began as four cells of the **base level**, which is the coarsest that it allows. A **point**
+is a square of the **max level**, which is the finest, and coordinates count points from 0. The line
+`box 0 0 2 1 60` describes a box at (0, 0) that's 2 wide and 1 high. Cells were split where their
+quantities differed by more than the **threshold** of 100, and one more was split to keep the size
+rule. The result has the smallest cells at the box, and larger ones away from it:
+
+    +--+--+--+--+-----+-----+
+    |60|60|  |  |     |     |
+    +--+--+--+--+     |     |
+    |  |  |  |  |     |     |
+    +--+--+--+--+-----+-----+
+    |     |     |     |     |
+    |     |     |     |     |
+    |     |     |     |     |
+    +-----+-----+-----+-----+
+    |           |           |
+    |           |           |
+    |           |           |
+    |           |           |
+    |           |           |
+    |           |           |
+    |           |           |
+    +-----------+-----------+
+
+To get a picture, run `./mesh export air --format svg > air.svg`. For a larger demo,
+`sh examples/wing.sh ./mesh` fits a mesh named `wing` to the air around a wing, and draws it in
+wing.svg.
+
+## When cells split and merge
+
+Two commands reshape a mesh. `fit` follows a field, and `adapt` follows the quantities that the cells
+already hold. Both go through the cells in the order of the **curve**, a Z-order that takes the four
+quarters of every square as top left, top right, bottom left and bottom right.
+
+A cell is **sharp** if its quantity is more than the threshold away from what it would hold at the
+density of a cell that it touches, and is **calm** otherwise. The rounding of a split doesn't count:
+
+| A neighbor that holds Q, and is | stands for |
+|-|-|
+| the same size | Q |
+| larger | Q/4, rounded either way |
+| smaller | anything from 4Q − 3 to 4Q + 3 |
+
+`adapt` splits a sharp cell in four, and shares its quantity out evenly. Any larger neighbor is split
+first, and so are that one's larger neighbors: this is the **ripple**.
+
+`fit` gives each quarter the field's sum over it. A cell needs a split if it's sharp, or if it's
+**uneven**: the field's sums over two of its quarters differ by more than the threshold. `fit` takes
+the first such cell on the curve, and while the cell in hand touches a larger one, takes the first of
+those instead. It splits only the last, and then judges afresh, so it never has an unfinished ripple.
+
+Four quarters are merged if none is sharp, and the merged cell would be neither sharp nor two levels
+from a neighbor. Cells of the base level are never merged.
+
+## The commands
+
+Each command takes the mesh's folder, as in `./mesh status air`, and lists its options with `--help`.
+A change is saved by a **commit**, which is made whole or not at all.
 
 | Command | What it does |
 |-|-|
-| `init` | Makes an even grid at the base level. Level 0 is the whole area, and each level halves the side, down to at most 31. Coordinates count cells of the max level, from 0. |
-| `apply` | Reads changes from a file or standard input, and commits all of them or none. A line is `set X Y N`, `add X Y N` (N may be negative) or `move X Y TO_X TO_Y N`, and acts on the cell that covers the point. `#` begins a comment, and the input may close with a line `end`. |
-| `adapt` | Splits until every sharp cell is at the max level, and then merges all that it can. It commits every `--batch` steps (64 by default), even in the middle of a ripple. If it's killed, run it again, and it ends with the same mesh. `--within X,Y,W,H` keeps it to one part of the mesh. |
-| `fit` | Reads a field from a file or standard input, sets every cell to the field's sum over its square, and then splits and merges to suit the field. `--threshold`, `--batch` and what it prints are as for `adapt`. If it's killed, run it again, and it ends with the same mesh. |
-| `cell`, `export` | Print one cell or all of them, as `x,y,side,level,quantity`, in the order of the curve. |
-| `status` | Prints the levels, the number of cells, the total, and any ripple that's unfinished. |
+| `init` | Makes an even grid at the base level, and shares any `--total` among its cells. The max level is at most 31. |
+| `fit` | Reads a field from a file or standard input, sets every cell to the field's sum over its square, and then splits and merges to suit the field. |
+| `apply` | Reads changes from a file or standard input, and commits all of them or none. A line is `set X Y N`, `add X Y N` (N may be negative) or `move X Y TO_X TO_Y N`, and acts on the cell that covers the point. |
+| `adapt` | Splits until every sharp cell is at the max level, and then merges all that it can. `--within X,Y,W,H` keeps it to one part of the mesh. |
+| `cell`, `export` | Print the cell at one point, or all of the cells in the order of the curve, as `x,y,side,level,quantity`. `export --format svg` draws them instead. |
+| `status` | Prints the levels, the number of cells, the total, the number of commits, and any ripple that's unfinished. |
 | `check` | Reads every cell, and checks the cover, the total and the size rule. |
+
+In the input of `fit` and `apply`, `#` begins a comment, and a line `end` may close the input, to show
+that the program which fed it didn't die partway.
+
+`fit` and `adapt` both need a `--threshold`, and print the four counts that the example shows. They
+commit after every `--batch` splits or merges (64 by default), and `adapt` does so even in the middle
+of a ripple. If either is killed, run it again, and it ends with the same mesh.
 
 Commands that write take turns. The others can run at any time, and see one whole commit. They
 never wait for a writer, even one that's suspended, and no writer waits for them.
@@ -38,27 +123,9 @@ The exit code is 1 for a refusal, 2 for a wrong command line, 3 for a damaged me
 that can't be read or written. An option that's given twice makes a wrong command line, even with the
 same value.
 
-### Adapting one part
-
-`adapt --within X,Y,W,H` names the max-level squares from X to X+W−1 and from Y to Y+H−1. A cell is
-**inside** if it shares a square with that rectangle, and **outside** otherwise, even if it touches the
-edge. Only cells inside are split, and quarters are merged only if all four are inside. Each new
-quarter is inside or outside by its own square. Cells outside stay as they are, but still count as
-neighbors. This refines the demo's wing, and keeps its wake:
-
-    ./mesh adapt wing --threshold 500 --within 0,0,576,1024
-
-**A sharp cell inside stays whole if its ripple would reach a cell outside,** and none of that ripple
-is made. So some cells near the rectangle's edge may be left sharp, as 13 are above, and nothing that's
-printed says so. To have them split, widen the rectangle to take in their larger neighbors.
-
-The value has no spaces, X and Y are at least 0, and W and H are at least 1. If any of the rectangle is
-outside the mesh, `adapt` is refused. The rectangle isn't stored, so give it again after a kill, or the
-whole mesh is adapted.
-
 ### Fitting a field
 
-A line `box X Y W H D` adds D to each max-level square from X to X+W−1 and from Y to Y+H−1. Boxes come
+A line `box X Y W H D` adds D to each point from X to X+W−1 and from Y to Y+H−1. Boxes come
 in any order, and add up where they overlap. The field is 0 elsewhere. Each box has to be inside the
 mesh, with W and H at least 1 and D at least 0, and the field's total can't be over 2^63 − 1. One bad
 line refuses the whole field. The field replaces the old quantities, and isn't stored, so a later
@@ -75,23 +142,23 @@ This is for a grid of up to 1024 by 1024:
     awk -F, '{ for (i = 1; i <= NF; i++) print "box", i - 1, NR - 1, 1, 1, $i }
       END { print "end" }' grid.csv | ./mesh fit picture --threshold 100 --require-end
 
-**Detail that leaves a calm cell's quarters even goes unseen.** A fine checkerboard, or the same spike
-in each quarter, counts in the cell's quantity but doesn't split it. A higher base level looks closer.
+### Adapting one part
 
-The field is held in memory, and the mesh isn't. A box of 1 by 1 is a **dot**, and costs about 50
-bytes, or up to 120 among many larger boxes. Any other box costs up to about 400 bytes, and about 120
-in a grid, where boxes share their corners. Each of these fields has a million boxes:
+`adapt --within X,Y,W,H` names the points from X to X+W−1 and from Y to Y+H−1. A cell is
+**inside** if it shares a point with that rectangle, and **outside** otherwise, even if it touches the
+edge. Only cells inside are split, and quarters are merged only if all four are inside. Each new
+quarter is inside or outside by its own points. Cells outside stay as they are, but still count as
+neighbors. This refines the demo's wing, and keeps its wake:
 
-| Field | Mesh | Time | Memory |
-|-|-|-|-|
-| Pixels of noise | Split down to every pixel, in 5,500 commits | 5 s, or 3 s with a larger `--batch` | 55 MB |
-| Scattered dots | 17 million cells | 30 to 35 s, as for `apply` and then `adapt` | 55 MB |
-| Larger boxes, scattered | A million cells | 4 to 6 s | 400 MB |
-| Larger boxes, scattered | 17 million cells | 2 to 8 minutes | 400 MB |
+    ./mesh adapt wing --threshold 500 --within 0,0,576,1024
 
-**A field is still slow if it has very many scattered boxes that are larger than 1 by 1, and the mesh
-has millions of cells.** That goes for boxes of 3 by 3 as much as for huge ones, since the time for each
-cell grows with the square root of their number. Give small boxes as dots instead.
+**A sharp cell inside stays whole if its ripple would reach a cell outside,** and none of that ripple
+is made. So some cells near the rectangle's edge may be left sharp, as 13 are in the demo, and nothing
+that's printed says so. To have them split, widen the rectangle to take in their larger neighbors.
+
+The rectangle is written with no spaces. X and Y are at least 0, and W and H are at least 1. If any of
+the rectangle is outside the mesh, `adapt` is refused. The rectangle isn't stored, so give it again
+after a kill, or the whole mesh is adapted.
 
 ### Feeding `apply` and `fit` safely
 
@@ -132,37 +199,45 @@ copy one as above and then remove it.
 
 Linking or swapping a mesh's files under a running writer isn't covered, and can destroy both meshes.
 
-## When cells split and merge
+## Limits
 
-A cell is **sharp** if its quantity is more than the threshold away from what it would hold at the
-density of a cell that it touches. The rounding of a split doesn't count:
+**`init` writes 4^N cells for base level N, however many that is.** So a mistyped level can fill the
+disk. If you stop such an `init`, remove its folder to get the room back.
 
-| A neighbor that holds Q, and is | stands for |
-|-|-|
-| the same size | Q |
-| larger | Q/4, rounded either way |
-| smaller | anything from 4Q − 3 to 4Q + 3 |
+**`fit` can miss a whole shape that's centered in a cell.** With levels 0 to 10,
+`box 412 500 200 24 1000` leaves one cell, even at threshold 1. Any detail that leaves a calm cell's
+quarters even goes unseen like that. A fine checkerboard, or the same spike in each quarter, counts in
+the cell's quantity but doesn't split it. A higher base level looks closer.
 
-`adapt` splits a sharp cell in four, and shares its quantity out evenly. Any larger neighbor is split
-first, and so are that one's larger neighbors: this is the **ripple**.
+**The SVG's shades run from the thinnest cell to the densest, however close those are.** So a cell
+that holds 1,001 among others that hold 1,000 is drawn in the deepest red.
 
-`fit` gives each quarter the field's sum over it. A cell needs a split if it's sharp, or if it's
-**uneven**: the field's sums over two of its quarters differ by more than the threshold. `fit` takes
-the first such cell on the curve, and while the cell in hand touches a larger one, takes the first of
-those instead. It splits only the last, and then judges afresh, so it never has an unfinished ripple.
+### Time and memory
 
-Four quarters are merged if none is sharp, and the merged cell would be neither sharp nor two levels
-from a neighbor. Cells of the base level are never merged.
+A mesh of 17 million cells took 310 MB. On it, `init` took 4 s, `export` 1 s, `check` 11 s, an
+`adapt` of 190,000 splits 25 s, and a `fit` of one box 35 s, each in under 25 MB of memory.
+`adapt --within` still reads every cell, which took 5 s.
+
+A field is held in memory, and the mesh isn't. A box of 1 by 1 is a **dot**, and costs about 50
+bytes, or up to 120 among many larger boxes. Any other box costs up to about 400 bytes, and about 120
+in a grid, where boxes share their corners. Each of these fields has a million boxes:
+
+| Field | Mesh | Time | Memory |
+|-|-|-|-|
+| Pixels of noise | Split down to every pixel, in 5,500 commits | 5 s, or 3 s with a larger `--batch` | 55 MB |
+| Scattered dots | 17 million cells | 30 to 35 s, as for `apply` and then `adapt` | 55 MB |
+| Larger boxes, scattered | A million cells | 4 to 6 s | 400 MB |
+| Larger boxes, scattered | 17 million cells | 2 to 8 minutes | 400 MB |
+
+**A field is still slow if it has very many scattered boxes that are larger than 1 by 1, and the mesh
+has millions of cells.** That goes for boxes of 3 by 3 as much as for huge ones, since the time for
+each cell grows with the square root of their number. Give small boxes as dots instead.
 
 ## How it's stored
 
 The cells are in a B+ tree of checksummed 4 KB pages, in Z-order. A commit writes its changes to free
 pages, syncs them, and then replaces a small head file, so a crash needs no recovery. Each link to a
 page has a stamp that's part of the page's checksum, so a page from another history doesn't pass.
-
-A mesh of 17 million cells took 310 MB. On it, `init` took 4 s, `export` 1 s, `check` 11 s, an
-`adapt` of 190,000 splits 25 s, and a `fit` of one box 35 s, each in under 25 MB of memory.
-`adapt --within` still reads every cell, which took 5 s.
 
 ## What's proved, and what's tested
 
