@@ -235,98 +235,155 @@ each cell grows with the square root of their number. Give small boxes as dots i
 
 ## How it's stored
 
-The cells are in a B+ tree of checksummed 4 KB pages, in Z-order. A commit writes its changes to free
-pages, syncs them, and then replaces a small head file, so a crash needs no recovery. Each link to a
-page has a stamp that's part of the page's checksum, so a page from another history doesn't pass.
+The cells are in the file mesh.pages, in a B+ tree of checksummed 4 KB pages, in the order of the
+curve. A commit writes its changes to free pages, syncs them, and then replaces a small file called
+the head, so a crash needs no recovery. Each link to a page has a stamp that's part of the page's
+checksum, so a page from another history doesn't pass.
 
 ## What's proved, and what's tested
 
+NOTES.md numbers the rules that must always hold, and this section says how each is checked. What's
+**proved** holds for every input. What's **tested** has been tried on chosen and random cases, often
+against a slow model that shares no code with the program. `stet prove --thorough` checks the proofs,
+and `stet test --thorough --scripts` runs the tests.
+
 The proofs cover the steps that change a mesh, and the order in which a command locks, reads and
 commits. Three jobs around them are only tested, so every rule below relies on those tests:
-- Storing the cells. The proofs assume that the page tree returns only cells that it holds, and makes
-  just the changes that it's asked to. So it's tested, and not proved, that the mesh on disk is valid
-  after a kill.
-- Parsing the command line and the input, and acting on every line that's read.
-- Printing the answers, including exports.
+- Storing the cells is tested by comparing the page tree with a plain list. The proofs assume that the
+  tree returns only cells that it holds, and makes just the changes that it's asked to. So it's
+  tested, and not proved, that the mesh on disk is valid after a kill.
+- Parsing the command line and the input is tested, and so is acting on every line that's read.
+- Printing the answers is tested, including exports.
 
-Proved about cells:
-- A split, a merge or a change of quantity keeps a valid mesh valid: each point is covered once,
-  touching cells are within one level, none is coarser than the base level, and the recorded count
-  and total are those of the cells. After `init`, nothing else replaces a cell.
-- A split or a merge keeps the total.
-- Looking up a point gives a cell that covers it, and looking up a cell's neighbors misses none.
-- The curve visits each point once.
-- `adapt` splits a cell only if it's sharp, or is in the ripple of a cell that's sharp. That's judged
-  at the time of the split, by this run's threshold.
-- `fit` does the same, but for cells that are sharp or uneven.
-- Any quantity that `fit` loads, or gives to a new quarter, is what it has worked out as the field's
-  sum over that square. That the sums are right, and that every cell is loaded, are only tested.
-- `adapt` and `fit` merge four quarters only if the rule above allows it, at that time and by this
-  run's threshold. So they never merge quarters that differ by more than the threshold.
-- `adapt --within` never merges a cell that's outside its rectangle, changes that cell's quantity, or
-  begins a ripple from it. That a ripple never splits a cell outside is checked before each split.
-- A cell counts as inside just if it shares a square with the rectangle.
-- `set`, `add` and `move` change just the cells at their points, by the amounts given, and the total
-  by just that much.
+### Rules 1 to 3: the size rule, the cover and the total
 
-Proved about input and commits:
-- `apply` and `fit` commit only when they have read all of their input, and never after a refused
-  line.
-- With `--require-end`, they commit only if the input had an `end` line.
-- `fit` commits only if it has accepted a line that's more than blank space and a comment. That it
-  accepts only a box or `end` there is only tested.
-- With `--if-commit N`, they commit only if the mesh was at commit N when they opened it to write.
-- The checks of a box, and of the field's total, refuse just what breaks the limits in "Fitting a
-  field".
-- `adapt --within` commits nothing unless all of its rectangle is in the mesh.
-- `fit` never asks a commit to record an unfinished ripple. That it clears one which `adapt` left is
-  only tested.
-- A commit syncs the page file before it saves the head, and writes no page after that sync.
-- A command opens its folder just once, and reaches the mesh's files only through that.
-- No command opens a file to write, or saves the head, until it has its turn and has then seen that
-  mesh.pages has no other hard link.
-- Opening a mesh takes a lock before it reads the head, and a writer's lock is exclusive.
-- The only lock that a command waits for is the writers' turn, and `cell`, `export`, `status` and
-  `check` never ask for it, or open a file to write. The readers' lock is only ever taken as shared.
-- A writer saves the head again when it opens a mesh, in case the last writer died while saving it.
-  Until then, it cuts off no page that the head counts.
+- **Proved:** A split, a merge or a change of quantity keeps a valid mesh valid: each point is covered
+  once, touching cells are within one level, none is coarser than the base level, and the recorded
+  count and total are those of the cells. After `init`, nothing else replaces a cell.
+- **Proved:** A split or a merge keeps the total. `set`, `add` and `move` change just the cells at
+  their points, by the amounts given, and the total by just that much.
+- **Proved:** Looking up a point gives a cell that covers it, and looking up a cell's neighbors misses
+  none. The curve visits each point once.
+- **Tested:** `init` makes a valid mesh, and a commit saves the count and the total with the cells.
+  `apply` matches the model, and gives the right reason for a refusal.
+- **Tested:** `check` finds a gap, a wrong total or a steep step. It doesn't find neighbors in the way
+  that `adapt` does, and the points that it looks at are proved to reach every larger neighbor.
+- **Checked as it runs:** The cells that a step replaces are in the tree, and cover the same stretch
+  of the curve as the new ones.
 
-Only tested:
-- The tree stores and finds cells correctly. It's compared with a plain list.
-- `init` makes a valid mesh, and a commit saves the count and the total with the cells.
-- `adapt` misses no split or merge, and gives the same mesh however often it's stopped. It's compared
-  with a slow model down to level 31. With stops, that's down to level 4, and the cover, the total
-  and the size rule are checked after each commit.
-- `adapt --within` reads its rectangle correctly, begins a ripple just if all of it is inside, misses
-  no other split or merge, and gives the same mesh however often it's stopped. Afterward, the same
-  command changes nothing. It's compared with the model at level 4, where the cells outside are checked
-  after each commit, and at level 31 for the longest ripple. A rectangle over the whole mesh gives the
-  same steps as none.
-- A field's sum over a square is right. It's compared with a plain sum over the boxes, down to level
-  31 and up to the largest total.
-- `fit` takes at most twice the time of `apply` and `adapt` over dots that are scattered in several
-  ways, and gives the same mesh. slow/dots.sh, which the gate doesn't run, tries a million.
-- `fit` parses its lines correctly, takes just the steps above in their order, and gives the same mesh
-  however often it's stopped. Each commit is compared with a slow model, at level 4 for random fields
-  and at level 31 for a spike. Afterward, neither the same `fit` nor `adapt` changes anything.
-- `apply` parses its lines correctly, and gives the right reason for a refusal. It's compared with
-  the model too. Input that's cut at any byte before its `end` is refused with `--require-end`, and
-  so is any change after `end`. No mix of line endings hides a change.
-- `check` finds a gap, a wrong total or a steep step. It doesn't find neighbors in the way that
-  `adapt` does, and the points that it looks at are proved to reach every larger neighbor.
-- Damage to the head or to a page in use is reported: a changed byte, a cut file, a head from another
-  mesh, a page from a copy that was changed apart, and a page that a lost write left in place.
-- Commits survive kills, power cuts and disk errors, in simulation, and real kills of the program.
-  A command that fills the disk doesn't keep out a smaller one.
-- `--if-commit` accepts the number that `status` prints, and no writer gets in after that check.
-- A hard-linked mesh can be read, and can be written again once the other link is gone.
-- The backup recipe, as it's shown above, with each of its steps failing or killed. It isn't tested
-  with power cuts.
-- Readers and writers can run at once. They hold their locks to the end, and no page is reused while
-  a reader may need it. With a writer suspended at any one of its file operations, every reader
-  finishes and shows a whole commit. With a reader suspended, writers finish.
+### Rule 4: no cell is split without need
 
-Checked at run time: each page's checksum as it's read, that the head matches the root page, that
-every stored cell is a square of the grid, that the cells which a step replaces are in the tree
-and cover the same stretch of the curve as the new ones, that each cell which `adapt --within` splits
-is inside, and that the quarters which `fit` works out add up to their cell.
+- **Proved:** `adapt` splits a cell only if it's sharp, or is in the ripple of a cell that's sharp.
+  `fit` does the same, but for cells that are sharp or uneven. That's judged at the time of the split,
+  by this run's threshold.
+- **Proved:** Both merge four quarters only if "When cells split and merge" allows it, at that time
+  and by this run's threshold. So they never merge quarters that differ by more than the threshold.
+- **Tested:** `adapt` misses no split or merge, when it's compared with the model down to level 31.
+  `fit` takes just the steps that are described above, in their order. Each of its commits is compared
+  with the model, at level 4 for random fields and at level 31 for a spike.
+
+### Rule 5: each cell that `fit` commits holds the field's sum
+
+- **Proved:** Any quantity that `fit` loads, or gives to a new quarter, is what it has worked out as
+  the field's sum over that square.
+- **Proved:** The checks of a box, and of the field's total, refuse just what breaks the limits in
+  "Fitting a field".
+- **Tested:** Every cell is loaded, and the sums are right. They're compared with a plain sum over the
+  boxes, down to level 31 and up to the largest total.
+- **Checked as it runs:** The quarters that `fit` works out add up to their cell.
+
+### Rule 6: `adapt --within` leaves the outside alone
+
+- **Proved:** It never merges a cell that's outside its rectangle, changes that cell's quantity, or
+  begins a ripple from it. A cell counts as inside just if it shares a point with the rectangle.
+  Nothing is committed unless all of the rectangle is in the mesh.
+- **Tested:** It reads its rectangle correctly, begins a ripple just if all of that is inside, and
+  misses no other split or merge. It's compared with the model at level 4, where the cells outside are
+  checked after each commit, and at level 31 for the longest ripple. A rectangle over the whole mesh
+  gives the same steps as none.
+- **Checked as it runs:** Each cell that it splits is inside. That a ripple never splits a cell
+  outside isn't proved.
+
+### Rule 7: a killed `adapt` or `fit` can be run again
+
+- **Proved:** `fit` never asks a commit to record an unfinished ripple.
+- **Tested:** `adapt`, `adapt --within` and `fit` each give the same mesh however often they're
+  stopped. That's tried down to level 4, and for `adapt` the cover, the total and the size rule are
+  checked after each commit. `fit` clears a ripple that `adapt` left.
+- **Tested:** After a finished run, the same command changes nothing, and after a `fit`, nor does
+  `adapt`.
+
+### Rule 8: commits are whole, and survive kills and power cuts
+
+- **Proved:** `apply` and `fit` commit only when they have read all of their input, and never after a
+  refused line.
+- **Proved:** A commit syncs the page file before it saves the head, and writes no page after that
+  sync.
+- **Proved:** A writer saves the head again when it opens a mesh, in case the last writer died while
+  saving it. Until then, it cuts off no page that the head counts.
+- **Tested:** Commits survive kills, power cuts and disk errors in simulation, and real kills of the
+  program. A command that fills the disk doesn't keep out a smaller one.
+
+### Rule 9: readers see one commit, and never wait
+
+- **Proved:** Opening a mesh takes a lock before it reads the head. A writer's lock is exclusive, and
+  the readers' lock is only ever taken as shared.
+- **Proved:** The only lock that a command waits for is the writers' turn, and `cell`, `export`,
+  `status` and `check` never ask for it, or open a file to write.
+- **Tested:** Readers and writers can run at once. They hold their locks to the end, and no page is
+  reused while a reader may need it. With a writer suspended at any one of its file operations, every
+  reader finishes and shows a whole commit. With a reader suspended, writers finish.
+
+### Rule 10: damage is reported
+
+- **Tested:** Damage to the head or to a page in use is reported. The tests try a changed byte, a cut
+  file, a head from another mesh, a page from a copy that was changed apart, and a page that a lost
+  write left in place.
+- **Checked as it runs:** Each page has the right checksum as it's read, the head matches the root
+  page, and every stored cell is a square of the grid.
+
+### Rule 11: a hard-linked mesh isn't harmed
+
+- **Proved:** No command opens a file to write, or saves the head, until it has its turn and has then
+  seen that mesh.pages has no other hard link. A command opens its folder just once, and reaches the
+  mesh's files only through that.
+- **Tested:** A hard-linked mesh can be read, and can be written again once the other link is gone.
+
+### Rule 12: `--if-commit N` builds only on commit N
+
+- **Proved:** `apply` and `fit` commit only if the mesh was at commit N when they opened it to write.
+- **Tested:** They accept the number that `status` prints, and no writer gets in after that check.
+
+### Rule 13: `--require-end` refuses cut input, and `fit` refuses empty input
+
+- **Proved:** With `--require-end`, `apply` and `fit` commit only if the input had an `end` line.
+- **Proved:** `fit` commits only if it has accepted a line that's more than blank space and a comment.
+- **Tested:** `fit` accepts only a box or `end` as such a line. Input that's cut at any byte before
+  its `end` is refused with `--require-end`. Any change after `end` is refused, and no mix of line
+  endings hides a change.
+
+### Rule 14: a backup is never lost
+
+- **Tested:** The backup recipe is run as it's shown above, with each of its steps failing or killed.
+  It isn't tested with power cuts.
+
+### Other tests
+
+The example above is run as it's shown. Over dots that are scattered in several ways, `fit` has to
+give the same mesh as `apply` and `adapt`, in at most twice their time. slow/dots.sh tries a million
+dots, and has to be run by hand.
+
+## Finding your way in the source
+
+| To find | Look in src/ at |
+|-|-|
+| The command line, what each command does, and the exit codes | command_line.stet, commands.stet and main.stet |
+| How input is read | input.stet, then changes.stet for `apply` and box_lines.stet for `fit` |
+| When cells split and merge | rules.stet, then adapt.stet and fit.stet, which share steps.stet and sweep.stet |
+| A field's sums | field.stet, which adds up corners.stet and dots.stet |
+| What makes a mesh valid | guarantees.stet for the proofs, and audit.stet for `check` |
+| How cells are stored | mesh.stet, then tree.stet, pager.stet and page.stet |
+| The tests of the whole command, by subject | scenes/, whose helpers are in tool.tests and samples.tests |
+| The slow model | model.tests |
+
+A module's own tests are beside it, and the scripts in test/ run the built program.
