@@ -52,6 +52,8 @@ pub fn Input.each_line<E>(edit self, handle: fn([u8]) fails Mistake | E) {
 
 // Returns the line's content, unless it has none or is `end`.
 fn Input.accept(edit self, line: [u8]) -> [u8]? {
+  claim if succeeds and result is some(text) { text == content_of(line) and not text.is_empty() }
+
   // A blank line or a comment is no progress, and only `end` ends the input.
   claim if @progress != old @progress { not content_of(line).is_empty() }
   claim if @progress is :ended and old @progress is not :ended { content_of(line) == "end".bytes }
